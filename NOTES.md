@@ -1,0 +1,25 @@
+# Notes
+
+## Open questions
+The spec is a short brief. These are the choices that the lab should confirm.
+
+- **Is a material that several products share tested just once?** Assumed so: one name is one
+  material, and it may be collected from any of its products. A product whose materials all come
+  from others has no toy taken apart. Batches that must be tested apart need different names.
+- **What is a likely failure?** Assumed: a material with any past result at or above a share of its
+  limit, which the lab sets for each test. Results don't expire, and they count only for their own
+  test. A material with no past results may be pooled.
+- **How much is kept for retests?** Assumed: one full sample of each member of each pool, so that
+  every pool could be retested at once. Nothing is kept for a material that is tested alone.
+- **Fewer tests, or fewer toys?** Assumed: fewer tests. A scarce paint is pooled even when its
+  reserve costs more toys.
+
+## Rules that must always hold
+1. Every material is in exactly one sample for each test that its kind requires.
+2. A pool holds only kinds that the lab allows together for that test.
+3. No failure hides in a pool. If one member is at its limit, and even if the others are clean, the
+   instrument can detect it and the reading is above the printed retest reading.
+4. A likely failure is tested on its own.
+5. Every member of a pool has enough kept back to be retested alone.
+6. The milligrams taken, reserves included, never exceed what the requested toys provide.
+7. Input that is incomplete or contradicts itself gives no plan.

@@ -1,0 +1,43 @@
+// What the lab knows about each test: its method, its limits and its past results.
+
+// The balance reads to 0.1 mg.
+pub type Mg = Decimal(1)
+
+// A mass that the lab states. The bound is a tonne, which keeps the arithmetic exact.
+pub type Mass = Mg where 0.1 <= it <= 1_000_000_000
+
+// Milligrams of an analyte in a kilogram of sample.
+pub type Ppm = Decimal(4)
+pub type Level = Ppm where 0 <= it <= 1_000_000
+pub type Limit = Level where it > 0
+
+pub type PoolSize = Int where it >= 1
+pub type Margin = Int where 0 <= it <= 99
+pub type Percent = Int where 0 <= it <= 100
+
+// How the samples of one test are prepared and judged.
+pub data Method {
+  sample: Mass,       // what one run takes
+  min_portion: Mass,  // the least that may be weighed into a pool
+  max_pool: PoolSize,
+  margin_percent: Margin,  // how far a retest reading is lowered, for error in measuring
+  alone_percent: Percent,  // the share of a limit at which a past result marks a likely failure
+}
+
+// A substance that a test measures. `detection` is the least that the instrument reliably reads in
+// a full sample.
+pub data Analyte { name: Text, detection: Limit }
+
+// What one test asks of one kind of material. Kinds with the same `group` may be pooled, and a kind
+// with none is never pooled. `limits` has an item for each of the test's analytes.
+pub data KindRule { group: Text?, limits: List<Limit> }
+
+// The test is required of exactly the kinds in `kinds`. `history` has each material's highest past
+// result for each analyte.
+pub data Test {
+  name: Text,
+  method: Method,
+  analytes: List<Analyte>,
+  kinds: Map<Text, KindRule>,
+  history: Map<Text, List<Level>>,
+}

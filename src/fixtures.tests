@@ -1,6 +1,7 @@
 // Values that the tests of several modules start from.
 
-import ./lab { Analyte, KindRule, Level, Limit, Method, Test }
+import ./job { Job, Material, Source }
+import ./lab { Analyte, KindRule, Level, Limit, Mass, Method, Test }
 import ./pool { Member }
 
 pub const method = Method {
@@ -31,3 +32,17 @@ pub fn paint(
 }
 
 pub fn paints(count: Size) -> List<Member> { List.filled_by(count, material => paint(material)) }
+
+// A job of paints named m0, m1 and so on, with these sources among the products p0, p1 and so on.
+pub fn job_of(product_count: Size, sources: [List<(Size, Mass)>]) -> Job {
+  Job {
+    products: List.filled_by(product_count, at => "p{at}"),
+    materials: List.filled_by(sources.size, at => Material {
+      name: "m{at}",
+      key: "m{at}",
+      kind: "paint",
+      kind_key: "paint",
+      sources: sources[at].map(((product, per_toy)) => Source { product, per_toy }),
+    }),
+  }
+}

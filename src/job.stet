@@ -1,0 +1,15 @@
+// The products that are to be checked, and the materials that they're made of.
+
+import ./lab { Mass }
+
+// One toy of a product, which is a position in the job, yields `per_toy` of the material.
+pub data Source { product: Size, per_toy: Mass }
+
+// Keeping them in order means that no product's yield is counted twice.
+pub type Sources = List<Source>
+  where it.size > 0 and every at in 1..it.size { it[at - 1].product < it[at].product }
+
+// `key` and `kind_key` are the names as the lab's tables look them up.
+pub data Material { name: Text, key: Text, kind: Text, kind_key: Text, sources: Sources }
+
+pub data Job { products: List<Text>, materials: List<Material> }

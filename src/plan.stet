@@ -1,0 +1,98 @@
+// Puts a whole plan together: the samples for every test, and the toys that they come from.
+
+import ./grouping { times_in, times_sampled }
+import ./job { Job, Material }
+import ./lab { Level, Mg, Test }
+import ./pool { Member, Sample }
+import ./teardown { Teardown }
+import ./toy_search
+
+// `samples` has a list for each test.
+pub data Plan { samples: List<List<Sample>>, teardown: Teardown }
+
+pub fn make(tests: [Test], job: Job) -> Plan {
+  claim result.samples.size == tests.size
+  claim every at, test in tests { covers(test, job, result.samples[at]) }
+  claim every at, test in tests { is_safe(test, job, result.samples[at]) }
+
+  // What is collected is what the samples and their reserves use, and the toys provide it.
+  claim every at, material in job.materials {
+    result.teardown.taken[at].sum().units == used(result.samples, at)
+      and teardown.provides(result.teardown.toys, material.sources, result.teardown.taken[at])
+  }
+
+  samples = tests.map(test => samples_for(test, job))
+  needs = needs_of(job, samples)
+  Plan { samples, teardown: teardown.collect(job, needs, toy_search.suggest(job, needs)) }
+}
+
+// Each material is in one sample if its kind requires the test, and otherwise in none.
+pub spec fn covers(test: Test, job: Job, samples: [Sample]) -> Bool {
+  every at, material in job.materials {
+    times_sampled(samples, at) == if test.kinds.has(material.kind_key) { 1 } else { 0 }
+  }
+}
+
+// Each sample follows the rules, by its materials' own limits and past results.
+pub spec fn is_safe(test: Test, job: Job, samples: [Sample]) -> Bool {
+  every sample in samples {
+    pool.is_sound(test, sample) and every member in sample.members { is_true_to(test, job, member) }
+  }
+}
+
+pub spec fn is_true_to(test: Test, job: Job, member: Member) -> Bool {
+  material = job.materials.get(member.material) else return false
+  test.kinds.get(material.kind_key) == member.rule
+    and if test.history.get(material.key) is some(past) { member.past == past }
+}
+
+// The tenths of a milligram that all the samples weigh out or keep back of one material.
+pub spec fn used(samples: [List<Sample>], material: Int) -> Int {
+  samples.sum(of_test => used_by(of_test, material))
+}
+
+pub spec fn used_by(samples: [Sample], material: Int) -> Int {
+  samples.sum(
+    sample => times_in(sample.members, material) * (sample.portion.units + sample.reserve.units)
+  )
+}
+
+fn samples_for(test: Test, job: Job) -> List<Sample> {
+  claim covers(test, job, result) and is_safe(test, job, result)
+
+  grouping.group(test, members_for(test, job))
+}
+
+fn members_for(test: Test, job: Job) -> List<Member> {
+  claim every member in result { is_true_to(test, job, member) }
+  claim every at, material in job.materials {
+    times_in(result, at) == if test.kinds.has(material.kind_key) { 1 } else { 0 }
+  }
+
+  clean = List.filled(test.analytes.size, Level(0))
+  var members = List<Member>()
+  for at, material in job.materials {
+    invariant every other, each in job.materials {
+      times_in(members, other) == if other < at and test.kinds.has(each.kind_key) { 1 } else { 0 }
+    }
+
+    rule = test.kinds.get(material.kind_key) else continue
+    members.push(Member { material: at, rule, past: test.history.get(material.key) else clean })
+  }
+
+  members
+}
+
+fn needs_of(job: Job, samples: [List<Sample>]) -> List<Mg> {
+  claim result.size == job.materials.size
+  claim every material, need in result { need.units == used(samples, material) }
+
+  var needs = List.filled(job.materials.size, Mg(0))
+  for of_test in samples {
+    for sample in of_test {
+      for member in sample.members { needs[member.material] += sample.portion + sample.reserve }
+    }
+  }
+
+  needs
+}

@@ -1,0 +1,143 @@
+// Reads the lab's standing tables, and checks that they agree with each other.
+
+import csv { Csv }
+import ./input { File, Name, Rows, key }
+import ./lab { Analyte, KindRule, Limit, Margin, Mass, Method, Percent, PoolSize, Test }
+
+pub data Files { tests: File, analytes: File, kinds: File, limits: File }
+
+data TestRow {
+  test: Name,
+  sample_mg: Mass,
+  min_portion_mg: Mass,
+  max_pool: PoolSize,
+  margin_percent: Margin,
+  alone_percent: Percent,
+}
+
+data AnalyteRow { test: Name, analyte: Name, detection_ppm: Limit }
+data KindRow { test: Name, kind: Name, pool_group: Text }
+data LimitRow { test: Name, analyte: Name, kind: Name, limit_ppm: Limit }
+
+TestRow is Csv
+AnalyteRow is Csv
+KindRow is Csv
+LimitRow is Csv
+
+pub fn read(files: Files) -> List<Test> {
+  var tests = read_tests(files.tests)
+  read_analytes(files.analytes, edit tests)
+  read_kinds(files.kinds, edit tests)
+  read_limits(files.limits, edit tests)
+  tests
+}
+
+fn read_tests(file: File) -> List<Test> {
+  var tests = List<Test>(), rows = input.rows<TestRow>(file)
+  while rows.next() {
+    row = rows.read<TestRow>()
+    if tests.any(test => key(test.name) == key(row.test)) {
+      fail rows.problem("{row.test} is listed twice")
+    }
+
+    method = Method {
+      sample: row.sample_mg,
+      min_portion: row.min_portion_mg,
+      max_pool: row.max_pool,
+      margin_percent: row.margin_percent,
+      alone_percent: row.alone_percent,
+    }
+
+    tests.push(Test { name: row.test, method, analytes: [], kinds: Map(), history: Map() })
+  }
+
+  if tests.is_empty() { fail file.problem("there are no tests") }
+  tests
+}
+
+fn read_analytes(file: File, edit tests: List<Test>) {
+  var rows = input.rows<AnalyteRow>(file)
+  while rows.next() {
+    row = rows.read<AnalyteRow>()
+    edit test = tests[find_test(rows, tests, row.test)]
+    if test.analytes.any(analyte => key(analyte.name) == key(row.analyte)) {
+      fail rows.problem("{row.analyte} is listed twice for {test.name}")
+    }
+
+    test.analytes.push(Analyte { name: row.analyte, detection: row.detection_ppm })
+  }
+
+  for test in tests {
+    if test.analytes.is_empty() { fail file.problem("{test.name} has no analytes") }
+  }
+}
+
+// Leaves each rule's limits empty, for `read_limits` to fill.
+fn read_kinds(file: File, edit tests: List<Test>) {
+  var rows = input.rows<KindRow>(file)
+  while rows.next() {
+    row = rows.read<KindRow>()
+    edit test = tests[find_test(rows, tests, row.test)]
+    if test.kinds.has(key(row.kind)) {
+      fail rows.problem("{row.kind} is listed twice for {test.name}")
+    }
+
+    group = key(row.pool_group)
+    test.kinds[key(row.kind)] = KindRule {
+      group: if group.is_empty() { none } else { group },
+      limits: [],
+    }
+  }
+
+  for test in tests {
+    if test.kinds.is_empty() { fail file.problem("{test.name} isn't required of any kind") }
+  }
+}
+
+// A kind needs a limit for every analyte of its tests, so that a forgotten row can't pass a
+// material.
+fn read_limits(file: File, edit tests: List<Test>) {
+  var limits = Map<(Size, Size, Text), Limit>(), rows = input.rows<LimitRow>(file)
+  while rows.next() {
+    row = rows.read<LimitRow>()
+    test_at = find_test(rows, tests, row.test)
+    test = tests[test_at]
+    analyte_at = find_analyte(rows, test, row.analyte)
+    if not test.kinds.has(key(row.kind)) {
+      fail rows.problem("kinds.csv doesn't require {test.name} of the kind {row.kind}")
+    }
+
+    if row.limit_ppm < test.analytes[analyte_at].detection {
+      fail rows.problem("the limit is below the least {row.analyte} that {test.name} can detect")
+    }
+
+    place = (test_at, analyte_at, key(row.kind))
+    if limits.has(place) {
+      fail rows.problem("{row.kind} has two {row.analyte} limits for {test.name}")
+    }
+
+    limits[place] = row.limit_ppm
+  }
+
+  for test_at, edit test in tests {
+    for kind, edit rule in test.kinds {
+      for analyte_at, analyte in test.analytes {
+        limit = limits.get((test_at, analyte_at, kind))
+          else fail file.problem("{kind} has no {analyte.name} limit for {test.name}")
+        rule.limits.push(limit)
+      }
+    }
+  }
+}
+
+fn find_test(rows: Rows, tests: [Test], name: Str) -> Size {
+  wanted = key(name)
+  tests.find_where(test => key(test.name) == wanted)
+    else fail rows.problem("tests.csv has no test {name}")
+}
+
+fn find_analyte(rows: Rows, test: Test, name: Str) -> Size {
+  wanted = key(name)
+  test.analytes.find_where(analyte => key(analyte.name) == wanted)
+    else fail rows.problem("analytes.csv has no analyte {name} for {test.name}")
+}

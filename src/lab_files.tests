@@ -1,0 +1,94 @@
+const tests_header = "test,sample_mg,min_portion_mg,max_pool,margin_percent,alone_percent\n"
+
+// A valid lab, with these rows added to its tables.
+fn lab_with(tests: Str = "", analytes: Str = "", kinds: Str = "", limits: Str = "") -> Files {
+  Files {
+    tests: File { name: "tests.csv", text: "{tests_header}Metals,100,10,5,20,50\n{tests}" },
+    analytes: File {
+      name: "analytes.csv",
+      text: "test,analyte,detection_ppm\nMetals,Pb,5\nMetals,Cd,2.5\n{analytes}",
+    },
+    kinds: File { name: "kinds.csv", text: "test,kind,pool_group\nMetals,paint,Coatings\n{kinds}" },
+    limits: File {
+      name: "limits.csv",
+      text: "test,analyte,kind,limit_ppm\nmetals,cd,Paint,75\nMetals,Pb,paint,90\n{limits}",
+    },
+  }
+}
+
+fn refusal(files: Files) -> Text {
+  _ = read(files) catch problem { return "{problem}" }
+  "accepted"
+}
+
+test "the tables make one test, with its limits in the order of its analytes" {
+  expect read(lab_with()) == [
+    Test {
+      name: "Metals",
+      method: Method {
+        sample: 100,
+        min_portion: 10,
+        max_pool: 5,
+        margin_percent: 20,
+        alone_percent: 50,
+      },
+      analytes: [Analyte { name: "Pb", detection: 5 }, Analyte { name: "Cd", detection: 2.5 }],
+      kinds: Map.of_pairs([("paint", KindRule { group: "coatings", limits: [90, 75] })]),
+      history: Map(),
+    },
+  ]
+}
+
+test "a kind with a blank group is never pooled" {
+  tests =
+    read(lab_with(kinds: "Metals,metal, \n", limits: "Metals,Pb,metal,100\nMetals,Cd,metal,2.5\n"))
+  expect tests[0].kinds.get("metal") == KindRule { group: none, limits: [100, 2.5] }
+}
+
+test "a row that is given twice is refused" {
+  expect refusal(lab_with(tests: "metals,50,10,5,20,50"))
+    == "tests.csv, line 3: metals is listed twice"
+  expect refusal(lab_with(analytes: "Metals,PB,1"))
+    == "analytes.csv, line 4: PB is listed twice for Metals"
+  expect refusal(lab_with(kinds: "Metals,paint,"))
+    == "kinds.csv, line 3: paint is listed twice for Metals"
+  expect refusal(lab_with(limits: "Metals,Pb,paint,600"))
+    == "limits.csv, line 4: paint has two Pb limits for Metals"
+}
+
+test "a name that its own table lacks is refused" {
+  expect refusal(lab_with(analytes: "Metal,Hg,1"))
+    == "analytes.csv, line 4: tests.csv has no test Metal"
+  expect refusal(lab_with(kinds: "Metal,pvc,")) == "kinds.csv, line 3: tests.csv has no test Metal"
+  expect refusal(lab_with(limits: "Metals,Hg,paint,60"))
+    == "limits.csv, line 4: analytes.csv has no analyte Hg for Metals"
+  expect refusal(lab_with(limits: "Metals,Pb,pvc,100"))
+    == "limits.csv, line 4: kinds.csv doesn't require Metals of the kind pvc"
+}
+
+test "a table that leaves something out is refused" {
+  azo = "Azo,100,10,5,20,50"
+  expect refusal(Files { ..lab_with(), tests: File { name: "tests.csv", text: tests_header } })
+    == "tests.csv: there are no tests"
+  expect refusal(lab_with(tests: azo)) == "analytes.csv: Azo has no analytes"
+  expect refusal(lab_with(tests: azo, analytes: "Azo,Benzidine,5"))
+    == "kinds.csv: Azo isn't required of any kind"
+  expect refusal(lab_with(kinds: "Metals,pvc,", limits: "Metals,Pb,pvc,100"))
+    == "limits.csv: pvc has no Cd limit for Metals"
+}
+
+test "a limit that even an unpooled sample couldn't show is refused" {
+  expect refusal(lab_with(kinds: "Metals,pvc,", limits: "Metals,Pb,pvc,4.9999"))
+    == "limits.csv, line 4: the limit is below the least Pb that Metals can detect"
+}
+
+test "a number outside its range is refused" {
+  expect refusal(lab_with(tests: "Azo,100,10,0,20,50"))
+    == "tests.csv, line 3: max_pool must be at least 1"
+  expect refusal(lab_with(tests: "Azo,100,10,5,100,50"))
+    == "tests.csv, line 3: margin_percent must be 0 to 99"
+  expect refusal(lab_with(tests: "Azo,100,10,5,20,101"))
+    == "tests.csv, line 3: alone_percent must be 0 to 100"
+  expect refusal(lab_with(analytes: "Metals,Hg,0"))
+    == "analytes.csv, line 4: detection_ppm must be more than 0"
+}

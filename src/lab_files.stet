@@ -2,9 +2,9 @@
 
 import csv { Csv }
 import ./input { File, Name, Rows, key }
-import ./lab { Analyte, KindRule, Limit, Margin, Mass, Method, Percent, PoolSize, Test }
+import ./lab { Analyte, KindRule, Level, Limit, Margin, Mass, Method, Percent, PoolSize, Test }
 
-pub data Files { tests: File, analytes: File, kinds: File, limits: File }
+pub data Files { tests: File, analytes: File, kinds: File, limits: File, history: File }
 
 data TestRow {
   test: Name,
@@ -18,17 +18,22 @@ data TestRow {
 data AnalyteRow { test: Name, analyte: Name, detection_ppm: Limit }
 data KindRow { test: Name, kind: Name, pool_group: Text }
 data LimitRow { test: Name, analyte: Name, kind: Name, limit_ppm: Limit }
+data HistoryRow { material: Name, test: Name, analyte: Name, result_ppm: Text }
+data MeasuredRow { result_ppm: Level }
 
 TestRow is Csv
 AnalyteRow is Csv
 KindRow is Csv
 LimitRow is Csv
+HistoryRow is Csv
+MeasuredRow is Csv
 
 pub fn read(files: Files) -> List<Test> {
   var tests = read_tests(files.tests)
   read_analytes(files.analytes, edit tests)
   read_kinds(files.kinds, edit tests)
   read_limits(files.limits, edit tests)
+  read_history(files.history, edit tests)
   tests
 }
 
@@ -128,6 +133,29 @@ fn read_limits(file: File, edit tests: List<Test>) {
       }
     }
   }
+}
+
+fn read_history(file: File, edit tests: List<Test>) {
+  var rows = input.rows<HistoryRow>(file)
+  while rows.next() {
+    row = rows.read<HistoryRow>()
+    edit test = tests[find_test(rows, tests, row.test)]
+    analyte_at = find_analyte(rows, test, row.analyte)
+    found: Level = if is_nothing_found(row.result_ppm) {
+      0
+    } else {
+      rows.read<MeasuredRow>().result_ppm
+    }
+
+    edit highest =
+      test.history.get_or_insert(key(row.material), List.filled(test.analytes.size, Level(0)))
+    highest[analyte_at] = max(highest[analyte_at], found)
+  }
+}
+
+// Labs report a result below the detection limit as ND, or in a form such as <5 or <LOQ.
+fn is_nothing_found(reported: Str) -> Bool {
+  reported.equals_no_case_ascii("ND") or reported.starts_with("<")
 }
 
 fn find_test(rows: Rows, tests: [Test], name: Str) -> Size {

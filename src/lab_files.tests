@@ -1,7 +1,13 @@
 const tests_header = "test,sample_mg,min_portion_mg,max_pool,margin_percent,alone_percent\n"
 
 // A valid lab, with these rows added to its tables.
-fn lab_with(tests: Str = "", analytes: Str = "", kinds: Str = "", limits: Str = "") -> Files {
+fn lab_with(
+  tests: Str = "",
+  analytes: Str = "",
+  kinds: Str = "",
+  limits: Str = "",
+  history: Str = "",
+) -> Files {
   Files {
     tests: File { name: "tests.csv", text: "{tests_header}Metals,100,10,5,20,50\n{tests}" },
     analytes: File {
@@ -13,6 +19,7 @@ fn lab_with(tests: Str = "", analytes: Str = "", kinds: Str = "", limits: Str = 
       name: "limits.csv",
       text: "test,analyte,kind,limit_ppm\nmetals,cd,Paint,75\nMetals,Pb,paint,90\n{limits}",
     },
+    history: File { name: "history.csv", text: "material,test,analyte,result_ppm\n{history}" },
   }
 }
 
@@ -91,4 +98,28 @@ test "a number outside its range is refused" {
     == "tests.csv, line 3: alone_percent must be 0 to 100"
   expect refusal(lab_with(analytes: "Metals,Hg,0"))
     == "analytes.csv, line 4: detection_ppm must be more than 0"
+}
+
+test "the highest past result counts, wherever it is in the file" {
+  tests = read(
+    lab_with(history: "Red,Metals,Pb,12\nred,Metals,Pb,80.5\nRed,Metals,Pb,3\nBlue,Metals,Cd,7\n")
+  )
+  expect tests[0].history.get("red") == [80.5, 0] and tests[0].history.get("blue") == [0, 7]
+}
+
+test "a result below detection counts as nothing found, and doesn't erase an earlier one" {
+  reported = each("ND", "nd", "<5", " < LOQ")
+  tests = read(
+    lab_with(history: "Red,Metals,Pb,60\nRed,Metals,Pb,{reported}\nRed,Metals,Cd,{reported}\n")
+  )
+  expect tests[0].history.get("red") == [60, 0]
+}
+
+test "a past result that can't be used is refused, and not skipped" {
+  expect refusal(lab_with(history: "Red,Metals,Pb,{each("FAIL", ">1000", "", "-1")}"))
+    .starts_with("history.csv, line 2: result_ppm ")
+  expect refusal(lab_with(history: "Red,Lead,Pb,200"))
+    == "history.csv, line 2: tests.csv has no test Lead"
+  expect refusal(lab_with(history: "Red,Metals,Lead,200"))
+    == "history.csv, line 2: analytes.csv has no analyte Lead for Metals"
 }

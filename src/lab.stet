@@ -13,7 +13,7 @@ pub type Limit = Level where it > 0
 
 pub type PoolSize = Int where it >= 1
 pub type Margin = Int where 0 <= it <= 99
-pub type Percent = Int where 0 <= it <= 100
+pub type Percent = Int where 1 <= it <= 100
 
 // How the samples of one test are prepared and judged.
 pub data Method {

@@ -95,7 +95,9 @@ test "a number outside its range is refused" {
   expect refusal(lab_with(tests: "Azo,100,10,5,100,50"))
     == "tests.csv, line 3: margin_percent must be 0 to 99"
   expect refusal(lab_with(tests: "Azo,100,10,5,20,101"))
-    == "tests.csv, line 3: alone_percent must be 0 to 100"
+    == "tests.csv, line 3: alone_percent must be 1 to 100"
+  expect refusal(lab_with(tests: "Azo,100,10,5,20,0"))
+    == "tests.csv, line 3: alone_percent must be 1 to 100"
   expect refusal(lab_with(analytes: "Metals,Hg,0"))
     == "analytes.csv, line 4: detection_ppm must be more than 0"
 }

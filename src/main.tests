@@ -1,0 +1,46 @@
+// These tests run the real main on a simulated machine that holds the example.
+import server/scenarios { CommandResult, run_command, write_file }
+
+const example_plan: Str = embed "../example/plan.txt"
+const example: [(Str, [u8])] = embed "../example/"
+
+fn with_example(scene: fn()) { scenarios.run(main, autostart: false, files: example, scene) }
+
+fn refused(message: Str) -> CommandResult {
+  CommandResult { exit_code: 1, stderr: "toypool: {message}\n" }
+}
+
+test "the example gives its plan" with scenarios {
+  with_example(() => {
+    expect run_command("lab job.csv") == CommandResult { stdout: example_plan }
+  })
+}
+
+test "a mistake in a table gives its place, and no plan" with scenarios {
+  with_example(() => {
+    write_file("job.csv", "product,material,kind,mg_per_toy\nXe,Đỏ,paint,5\nXe,Gỗ,gỗ,900\n")
+    expect run_command("lab job.csv")
+      == refused("job.csv, line 3: no test is required of the kind gỗ")
+
+    write_file("lab/history.csv", "Đỏ,Metals,Pb,500\n")
+    expect run_command("lab/ job.csv")
+      == refused("lab/history.csv: the header has no column material")
+  })
+}
+
+test "a file that can't be read gives no plan" with scenarios {
+  with_example(() => {
+    expect run_command("lab other.csv") == refused("other.csv: no such file or folder")
+
+    write_file("job.csv", [0x53, 0xf5, 0x6e])
+    expect run_command("lab job.csv")
+      == refused("job.csv: isn't UTF-8, so save it as \"CSV UTF-8\"")
+  })
+}
+
+test "the command line" with scenarios {
+  with_example(() => {
+    expect run_command("lab").exit_code == 2
+    expect run_command("--help").stdout.starts_with("usage: toypool LAB JOB")
+  })
+}

@@ -24,9 +24,9 @@ fn summary(tests: [Test], job: Job, plan: Plan) -> Text {
   for at, test in tests { rows.push(savings(test.name, plan.samples[at])) }
   rows.push(savings("All tests", plan.samples.flat_map(samples => samples)))
 
-  materials = job.materials.size.with_noun("material", "materials")
-  products = job.products.size.with_noun("product", "products")
-  toys = plan.teardown.toys.sum().with_noun("toy", "toys")
+  materials = counted(job.materials.size, "material")
+  products = counted(job.products.size, "product")
+  toys = counted(plan.teardown.toys.sum(), "toy")
   heading("Pooling plan")
     + "{materials} in {products}, with {toys} to take apart.\n"
     + "Numbers have a decimal point. A reading in ppm is mg per kg of the whole sample.\n\n"
@@ -64,8 +64,7 @@ fn product_block(product: Str, toys: Int, rows: [List<Text>]) -> Text {
   }
 
   header: List<List<Text>> = [["Material", "Per toy mg", "Collect mg"]]
-  "{name}: {toys.with_noun("toy", "toys")}\n"
-    + indented_table(header + rows, [:left, :right, :right])
+  "{name}: {counted(toys, "toy")}\n" + indented_table(header + rows, [:left, :right, :right])
 }
 
 fn weighing_sheet(test: Test, job: Job, samples: [Sample]) -> Text {
@@ -107,6 +106,11 @@ fn sample_block(test: Test, job: Job, number: Int, sample: Sample) -> Text {
 fn remark(test: Test, job: Job, member: Member) -> Text {
   if pool.is_likely_failure(test.method, member) { return "likely failure" }
   if test.history.has(job.materials[member.material].key) { "" } else { "no past results" }
+}
+
+// Thousands aren't marked, since a Vietnamese reader takes 1,740 for less than two.
+fn counted(count: Int, noun: Str) -> Text {
+  if count == 1 { "1 {noun}" } else { "{count} {noun}s" }
 }
 
 fn heading(title: Str) -> Text { "== {replace_control_chars(title)} ==\n\n" }

@@ -64,3 +64,8 @@ test "a name can't add a line or an escape code to the sheets" {
   job.materials[0].name = "Red\n\u{1b}[2J"
   expect report_of(job).lines().size == plain.lines().size and not report_of(job).has('\u{1b}')
 }
+
+test "a large count has no comma that could pass for a decimal mark" {
+  report = report_of(job_of(1, [[(0, 0.1)]]))
+  expect report.contains("with 1000 toys to take apart") and report.contains("p0: 1000 toys")
+}

@@ -23,3 +23,20 @@ The spec is a short brief. These are the choices that the lab should confirm.
 5. Every member of a pool has enough kept back to be retested alone.
 6. The milligrams taken, reserves included, never exceed what the requested toys provide.
 7. Input that is incomplete or contradicts itself gives no plan.
+
+## Other rules
+- A pool isn't made if its members' highest past results would add up to a retest.
+- A past result such as `ND` or `<5` counts as nothing found, whatever number follows the `<`.
+- Past results for materials outside the job are allowed, so a misspelled name there isn't caught.
+  The weighing sheets mark each material that has no past results for the test.
+- Portions are rounded down to 0.1 mg. If that leaves a pool lighter than a full sample, its detection
+  limit is raised in proportion.
+- Retest readings are rounded down to 0.0001 ppm, and stay below the diluted limit even with no margin.
+- A limit below its detection limit is refused, and so is a job's kind that no test is required of.
+- A repeated row is refused, except in history.csv. So is a material with two kinds, a test with no
+  analytes or kinds, and a job with no materials.
+- A mass is from 0.1 mg to a tonne, and a concentration is at most 1,000,000 ppm.
+- `mg_per_toy` is what can really be recovered. Nothing is added for losses in scraping.
+- The toys are chosen for a small total, with every product's toys counting the same. One material
+  may be collected from several products.
+- A test that none of the job's materials need is in the summary, but has no weighing sheet.

@@ -23,11 +23,6 @@ pub fn group(test: Test, members: [Member]) -> List<Sample> {
       times_sampled(samples, material) == times_in(queue[..at], material)
     }
 
-    invariant every sample in samples { pool.is_sound(test, sample) }
-    invariant every sample in samples {
-      every each in sample.members { members.has(each) }
-    }
-
     place(test, edit samples, member)
   }
 

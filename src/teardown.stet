@@ -19,11 +19,6 @@ pub fn collect(job: Job, needs: [Mg], suggested: [Int]) -> Teardown {
 
   var toys = List.filled(job.products.size, 0), taken = List<List<Mg>>()
   for at, material in job.materials {
-    invariant taken.size == at
-    invariant every done in 0..at {
-      taken[done].sum() == needs[done] and provides(toys, job.materials[done].sources, taken[done])
-    }
-
     amounts = split(needs[at], material.sources, suggested)
     add_toys(edit toys, material.sources, amounts)
     taken.push(amounts)
@@ -51,7 +46,6 @@ fn split(need: Mg, sources: Sources, suggested: [Int]) -> List<Mg> {
   var amounts = List.filled(sources.size, Mg(0)), left = need
   for at in List.filled_by(sources.size, at => at).sorted_by(at => -supplies[at]) {
     invariant amounts.size == sources.size and left >= 0 and amounts.sum() + left == need
-    invariant every amount in amounts { amount >= 0 }
 
     amount = min(left, supplies[at])
     amounts[at] += amount

@@ -83,7 +83,9 @@ fn is_readable(reading: Ppm, detection: Ppm, weighed: Mg, full_sample: Mg) -> Bo
 
 pub spec fn is_sound(test: Test, sample: Sample) -> Bool {
   if sample.members.size == 1 {
-    sample.portion == test.method.sample and sample.thresholds == sample.members[0].rule.limits
+    sample.portion == test.method.sample
+      and sample.reserve == 0
+      and sample.thresholds == sample.members[0].rule.limits
   } else {
     fits_method(test.method, sample)
       and is_one_group(sample.members)

@@ -7,6 +7,7 @@ import ./pool { Member, Sample }
 // each joins the first sample that can take it. Without past results, that gives the fewest
 // samples.
 pub fn group(test: Test, members: [Member]) -> List<Sample> {
+  proved require pool.have_limits(test, members)
   claim every material: Size {
     times_sampled(result, material) == times_in(members, material)
   }
@@ -38,12 +39,14 @@ pub spec fn times_in(members: [Member], material: Int) -> Int {
 }
 
 fn place(test: Test, edit samples: List<Sample>, member: Member) {
+  proved require pool.have_limits(test, [member])
+  proved require every sample in samples { pool.is_sound(test, sample) }
   claim every material: Size {
     times_sampled(samples, material)
       == times_sampled(old samples, material) + times_in([member], material)
   }
 
-  claim every sample in samples { (old samples).has(sample) or pool.is_sound(test, sample) }
+  claim every sample in samples { pool.is_sound(test, sample) }
   claim every sample in samples {
     every each in sample.members {
       each == member or (old samples).any(before => before.members.has(each))

@@ -41,3 +41,19 @@ pub data Test {
   kinds: Map<Text, KindRule>,
   history: Map<Text, List<Level>>,
 }
+
+// No list of the test falls short, and each limit can be seen in a full sample.
+pub spec fn is_complete(test: Test) -> Bool {
+  test.analytes.size > 0
+    and has_every_limit(test)
+    and every _, past in test.history { past.size == test.analytes.size }
+}
+
+pub spec fn has_every_limit(test: Test) -> Bool {
+  every _, rule in test.kinds { are_detectable(rule.limits, test.analytes) }
+}
+
+// Whether each analyte has a limit, and one that the instrument can detect.
+pub spec fn are_detectable(limits: [Limit], analytes: [Analyte]) -> Bool {
+  limits.size == analytes.size and every at, limit in limits { limit >= analytes[at].detection }
+}

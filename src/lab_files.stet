@@ -29,6 +29,10 @@ HistoryRow is Csv
 MeasuredRow is Csv
 
 pub fn read(files: Files) -> List<Test> {
+  claim if succeeds {
+    every test in result { lab.is_complete(test) }
+  }
+
   var tests = read_tests(files.tests)
   read_analytes(files.analytes, edit tests)
   read_kinds(files.kinds, edit tests)
@@ -38,6 +42,10 @@ pub fn read(files: Files) -> List<Test> {
 }
 
 fn read_tests(file: File) -> List<Test> {
+  claim if succeeds {
+    every test in result { test.history.is_empty() }
+  }
+
   var tests = List<Test>(), rows = input.rows<TestRow>(file)
   while rows.next() {
     row = rows.read<TestRow>()
@@ -61,6 +69,11 @@ fn read_tests(file: File) -> List<Test> {
 }
 
 fn read_analytes(file: File, edit tests: List<Test>) {
+  proved require every test in tests { test.history.is_empty() }
+  claim if succeeds {
+    every test in tests { awaits_history(test) }
+  }
+
   var rows = input.rows<AnalyteRow>(file)
   while rows.next() {
     row = rows.read<AnalyteRow>()
@@ -79,6 +92,11 @@ fn read_analytes(file: File, edit tests: List<Test>) {
 
 // Leaves each rule's limits empty, for `read_limits` to fill.
 fn read_kinds(file: File, edit tests: List<Test>) {
+  proved require every test in tests { awaits_history(test) }
+  claim if succeeds {
+    every test in tests { awaits_history(test) }
+  }
+
   var rows = input.rows<KindRow>(file)
   while rows.next() {
     row = rows.read<KindRow>()
@@ -102,8 +120,15 @@ fn read_kinds(file: File, edit tests: List<Test>) {
 // A kind needs a limit for every analyte of its tests, so that a forgotten row can't pass a
 // material.
 fn read_limits(file: File, edit tests: List<Test>) {
+  proved require every test in tests { awaits_history(test) }
+  claim if succeeds {
+    every test in tests { awaits_history(test) and lab.has_every_limit(test) }
+  }
+
   var limits = Map<(Size, Size, Text), Limit>(), rows = input.rows<LimitRow>(file)
   while rows.next() {
+    invariant can_detect(tests, limits)
+
     row = rows.read<LimitRow>()
     test_at = find_test(rows, tests, row.test)
     test = tests[test_at]
@@ -125,17 +150,43 @@ fn read_limits(file: File, edit tests: List<Test>) {
   }
 
   for test_at, edit test in tests {
+    invariant can_detect(tests, limits)
+    invariant every done in tests[..test_at] { lab.has_every_limit(done) }
+
     for kind, edit rule in test.kinds {
+      invariant every done, each in test.kinds {
+        _rest.has(done) or lab.are_detectable(each.limits, test.analytes)
+      }
+
+      var of_kind = List<Limit>()
       for analyte_at, analyte in test.analytes {
+        invariant lab.are_detectable(of_kind, test.analytes[..analyte_at])
+
         limit = limits.get((test_at, analyte_at, kind))
           else fail file.problem("{kind} has no {analyte.name} limit for {test.name}")
-        rule.limits.push(limit)
+        of_kind.push(limit)
       }
+
+      rule.limits = of_kind
     }
   }
 }
 
+// Whether each limit, which is keyed by its test, analyte and kind, could be seen in a full sample.
+spec fn can_detect(tests: [Test], limits: Map<(Size, Size, Text), Limit>) -> Bool {
+  every place, limit in limits {
+    place.0 < tests.size
+      and place.1 < tests[place.0].analytes.size
+      and limit >= tests[place.0].analytes[place.1].detection
+  }
+}
+
+spec fn awaits_history(test: Test) -> Bool { test.analytes.size > 0 and test.history.is_empty() }
+
 fn read_history(file: File, edit tests: List<Test>) {
+  proved require every test in tests { lab.is_complete(test) }
+  claim every test in tests { lab.is_complete(test) }
+
   var rows = input.rows<HistoryRow>(file)
   while rows.next() {
     row = rows.read<HistoryRow>()

@@ -11,6 +11,7 @@ import ./toy_search
 pub data Plan { samples: List<List<Sample>>, teardown: Teardown }
 
 pub fn make(tests: [Test], job: Job) -> Plan {
+  proved require every test in tests { lab.is_complete(test) }
   claim result.samples.size == tests.size
   claim every at, test in tests { covers(test, job, result.samples[at]) }
   claim every at, test in tests { is_safe(test, job, result.samples[at]) }
@@ -42,8 +43,10 @@ pub spec fn is_safe(test: Test, job: Job, samples: [Sample]) -> Bool {
 
 pub spec fn is_true_to(test: Test, job: Job, member: Member) -> Bool {
   material = job.materials.get(member.material) else return false
-  test.kinds.get(material.kind_key) == member.rule
-    and if test.history.get(material.key) is some(past) { member.past == past }
+  test.kinds.get(material.kind_key) == member.rule and match test.history.get(material.key) {
+    some(past) => member.past == past
+    none => member.past.all(level => level == 0)
+  }
 }
 
 // The tenths of a milligram that all the samples weigh out or keep back of one material.
@@ -58,6 +61,7 @@ pub spec fn used_by(samples: [Sample], material: Int) -> Int {
 }
 
 fn samples_for(test: Test, job: Job) -> List<Sample> {
+  proved require lab.is_complete(test)
   claim covers(test, job, result) and is_safe(test, job, result)
 
   grouping.group(test, members_for(test, job))

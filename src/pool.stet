@@ -1,10 +1,11 @@
 // Decides which materials may share a sample, what is weighed, and which reading calls for retests.
 
-import ./lab { KindRule, Level, Method, Mg, Ppm, Test }
+import ./lab { KindRule, Level, Method, Mg, Ppm, Test, are_detectable }
 
 // A material as one test sees it. `material` is its position in the job, and `past` has its highest
 // past result for each analyte, or 0.
 pub data Member { material: Size, rule: KindRule, past: List<Level> }
+  where past.size == rule.limits.size
 
 // One run of a test. Each member gives `portion` to it, and `reserve` more is kept back from each.
 // A reading above an analyte's threshold calls for retests of a pool, and fails a single material.
@@ -23,6 +24,7 @@ pub fn is_likely_failure(method: Method, member: Member) -> Bool {
 }
 
 pub fn alone(test: Test, member: Member) -> Sample {
+  proved require are_detectable(member.rule.limits, test.analytes)
   claim is_sound(test, result) and result.members == [member]
 
   Sample {
@@ -36,6 +38,7 @@ pub fn alone(test: Test, member: Member) -> Sample {
 // Returns a sample with equal portions of the members, or none if they may not be pooled.
 pub fn pooled(test: Test, take members: List<Member>) -> Sample? {
   require members.size >= 2
+  proved require have_limits(test, members)
   claim if result is some(sample) { is_sound(test, sample) and sample.members == old members }
 
   method = test.method
@@ -82,17 +85,22 @@ fn is_readable(reading: Ppm, detection: Ppm, weighed: Mg, full_sample: Mg) -> Bo
 // ## The rules for a sample
 
 pub spec fn is_sound(test: Test, sample: Sample) -> Bool {
-  if sample.members.size == 1 {
-    sample.portion == test.method.sample
-      and sample.reserve == 0
-      and sample.thresholds == sample.members[0].rule.limits
-  } else {
-    fits_method(test.method, sample)
-      and is_one_group(sample.members)
-      and (every member in sample.members { not has_high_result(test.method, member) })
-      and hides_nothing(test, sample)
-      and sample.reserve == test.method.sample
-  }
+  have_limits(test, sample.members)
+    and if sample.members.size == 1 {
+      sample.portion == test.method.sample
+        and sample.reserve == 0
+        and sample.thresholds == sample.members[0].rule.limits
+    } else {
+      fits_method(test.method, sample)
+        and is_one_group(sample.members)
+        and (every member in sample.members { not has_high_result(test.method, member) })
+        and hides_nothing(test, sample)
+        and sample.reserve == test.method.sample
+    }
+}
+
+pub spec fn have_limits(test: Test, members: [Member]) -> Bool {
+  every member in members { are_detectable(member.rule.limits, test.analytes) }
 }
 
 pub spec fn fits_method(method: Method, sample: Sample) -> Bool {
@@ -109,7 +117,7 @@ pub spec fn is_one_group(members: [Member]) -> Bool {
 
 pub spec fn has_high_result(method: Method, member: Member) -> Bool {
   any at, limit in member.rule.limits {
-    at < member.past.size and member.past[at].units * 100 >= limit.units * method.alone_percent
+    member.past[at].units * 100 >= limit.units * method.alone_percent
   }
 }
 
@@ -132,7 +140,8 @@ pub spec fn catches(method: Method, threshold: Ppm, count: Int, limit: Ppm) -> B
 }
 
 // The harm that must never happen. Whatever the members really contain, if one is at or over its
-// limit, then the pool holds enough of the analyte to detect, and reads above its threshold.
+// limit, then the sample holds enough of the analyte to detect, and reads above its threshold. The
+// one exception is a single material that is exactly at its limit, which passes.
 pub proof fn no_failure_hides(
   test: Test,
   sample: Sample,
@@ -140,7 +149,7 @@ pub proof fn no_failure_hides(
   contents: [Level],
   failing: Size,
 ) {
-  require is_sound(test, sample) and sample.members.size > 1
+  require is_sound(test, sample)
   require analyte < test.analytes.size and failing < contents.size == sample.members.size
   require contents[failing] >= sample.members[failing].rule.limits[analyte]
 
@@ -148,4 +157,5 @@ pub proof fn no_failure_hides(
   spec weighed = sample.members.size * sample.portion.units
   claim amount >= test.analytes[analyte].detection.units * test.method.sample.units
   claim amount > sample.thresholds[analyte].units * weighed
+    or (contents.size == 1 and contents[failing] == sample.members[failing].rule.limits[analyte])
 }

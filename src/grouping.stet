@@ -12,7 +12,7 @@ pub fn group(test: Test, members: [Member]) -> List<Sample> {
     times_sampled(result, material) == times_in(members, material)
   }
 
-  claim every sample in result { pool.is_sound(test, sample) }
+  claim every sample in result { pool.is_sound(test, sample) and is_worth_running(sample) }
   claim every sample in result {
     every member in sample.members { members.has(member) }
   }
@@ -38,15 +38,29 @@ pub spec fn times_in(members: [Member], material: Int) -> Int {
   members.count(member => member.material == material)
 }
 
+// If every member of a pool repeated its highest past results, no analyte would call for retests.
+pub spec fn is_worth_running(sample: Sample) -> Bool {
+  sample.members.size == 1 or every analyte, threshold in sample.thresholds {
+    past_total(sample.members, analyte) <= threshold.units * sample.members.size
+  }
+}
+
+pub spec fn past_total(members: [Member], analyte: Int) -> Int {
+  members.sum(member => member.past.get(analyte)?.units else 0)
+}
+
 fn place(test: Test, edit samples: List<Sample>, member: Member) {
   proved require pool.have_limits(test, [member])
-  proved require every sample in samples { pool.is_sound(test, sample) }
+  proved require every sample in samples {
+    pool.is_sound(test, sample) and is_worth_running(sample)
+  }
+
   claim every material: Size {
     times_sampled(samples, material)
       == times_sampled(old samples, material) + times_in([member], material)
   }
 
-  claim every sample in samples { pool.is_sound(test, sample) }
+  claim every sample in samples { pool.is_sound(test, sample) and is_worth_running(sample) }
   claim every sample in samples {
     every each in sample.members {
       each == member or (old samples).any(before => before.members.has(each))
@@ -67,6 +81,10 @@ fn place(test: Test, edit samples: List<Sample>, member: Member) {
 // Whether the members' past results would add up to a reading above a threshold. Such a pool is
 // safe, but it costs a test and saves none.
 fn expects_retest(sample: Sample) -> Bool {
+  proved require sample.members.size > 1
+  proved require every member in sample.members { member.past.size == sample.thresholds.size }
+  claim result == not is_worth_running(sample)
+
   for analyte, threshold in sample.thresholds {
     total = sample.members.sum(member => member.past[analyte])
     if total > threshold * sample.members.size { return true }

@@ -1,5 +1,5 @@
 import ./fixtures { lead_test, paint, paints }
-import ./lab { Ppm }
+import ./lab { Analyte, KindRule, Level, Ppm }
 
 fn grouped(test: Test, members: [Member]) -> List<List<Size>> {
   group(test, members).map(sample => sample.members.map(member => member.material))
@@ -20,6 +20,28 @@ test "a likely failure is left alone, and the rest are still pooled" {
 test "materials whose past results would add up to a retest are spread out" {
   members = [paint(0, past: 40), paint(1, past: 40), paint(2, past: 32), paint(3)]
   expect grouped(lead_test(), members) == [[0, 2, 3], [1]]
+}
+
+// Groups paints with these past results, in a test whose three analytes each have a limit of 90.
+// A pool is retested once its members' results for one analyte add up to more than 72.
+fn grouped_by_past(pasts: [List<Level>]) -> List<List<Size>> {
+  analytes = ["Pb", "Cd", "Hg"].map(name => Analyte { name, detection: 5 })
+  rule = KindRule { group: "coatings", limits: [90, 90, 90] }
+  members = List.filled_by(pasts.size, material => Member { material, rule, past: pasts[material] })
+  grouped(Test { ..lead_test(), analytes }, members)
+}
+
+test "past results that add up to a retest keep materials apart, whichever the analyte" {
+  analyte = each(0..3)
+  var past = List.filled(3, Level(0)), higher = List.filled(3, Level(0))
+  past[analyte] = 36
+  higher[analyte] = 36.0001
+  expect grouped_by_past([past, past]) == [[0, 1]]
+  expect grouped_by_past([higher, past]) == [[0], [1]]
+}
+
+test "past results for different analytes aren't added together" {
+  expect grouped_by_past([[40, 0, 0], [0, 40, 0], [0, 0, 40]]) == [[0, 1, 2]]
 }
 
 type Group = coatings | plastics | unpooled

@@ -1,6 +1,6 @@
 // Puts a whole plan together: the samples for every test, and the toys that they come from.
 
-import ./grouping { times_in, times_sampled }
+import ./grouping { is_worth_running, times_in, times_sampled }
 import ./job { Job, Material }
 import ./lab { Level, Mg, Test }
 import ./pool { Member, Sample }
@@ -15,6 +15,9 @@ pub fn make(tests: [Test], job: Job) -> Plan {
   claim result.samples.size == tests.size
   claim every at, test in tests { covers(test, job, result.samples[at]) }
   claim every at, test in tests { is_safe(test, job, result.samples[at]) }
+  claim every of_test in result.samples {
+    every sample in of_test { is_worth_running(sample) }
+  }
 
   // What is collected is what the samples and their reserves use, and the toys provide it.
   claim every at, material in job.materials {
@@ -63,6 +66,7 @@ pub spec fn used_by(samples: [Sample], material: Int) -> Int {
 fn samples_for(test: Test, job: Job) -> List<Sample> {
   proved require lab.is_complete(test)
   claim covers(test, job, result) and is_safe(test, job, result)
+  claim every sample in result { is_worth_running(sample) }
 
   grouping.group(test, members_for(test, job))
 }

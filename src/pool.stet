@@ -41,6 +41,11 @@ pub fn pooled(test: Test, take members: List<Member>) -> Sample? {
   proved require have_limits(test, members)
   claim if result is some(sample) { is_sound(test, sample) and sample.members == old members }
 
+  // A pool is only refused if no choice of portions and thresholds would follow the rules.
+  claim if result is none {
+    every other: Sample { other.members != old members or not is_sound(test, other) }
+  }
+
   method = test.method
   count = members.size
   portion = method.sample.div(count, :down)
@@ -66,8 +71,10 @@ fn retest_threshold(method: Method, members: [Member], analyte: Size) -> Level {
   require members.size >= 1
   claim every member in members {
     analyte < member.rule.limits.size
-      and catches(method, result, members.size, member.rule.limits[analyte])
+      and catches(method, result.units, members.size, member.rule.limits[analyte])
   }
+
+  claim is_highest(method, result, members, analyte)
 
   var strictest = members[0].rule.limits[analyte]
   for member in members { strictest = min(strictest, member.rule.limits[analyte]) }
@@ -95,6 +102,7 @@ pub spec fn is_sound(test: Test, sample: Sample) -> Bool {
         and is_one_group(sample.members)
         and (every member in sample.members { not has_high_result(test.method, member) })
         and hides_nothing(test, sample)
+        and retests_no_sooner(test.method, sample)
         and sample.reserve == test.method.sample
     }
 }
@@ -107,6 +115,7 @@ pub spec fn fits_method(method: Method, sample: Sample) -> Bool {
   2 <= sample.members.size <= method.max_pool
     and sample.portion >= method.min_portion
     and sample.portion.units * sample.members.size <= method.sample.units
+    and (sample.portion.units + 1) * sample.members.size > method.sample.units
 }
 
 pub spec fn is_one_group(members: [Member]) -> Bool {
@@ -128,15 +137,28 @@ pub spec fn hides_nothing(test: Test, sample: Sample) -> Bool {
         >= test.analytes[at].detection.units * test.method.sample.units
       and every member in sample.members {
         at < member.rule.limits.size
-          and catches(test.method, threshold, count, member.rule.limits[at])
+          and catches(test.method, threshold.units, count, member.rule.limits[at])
       }
   }
 }
 
+// A threshold that is lower than it has to be is safe, but calls for needless retests.
+pub spec fn retests_no_sooner(method: Method, sample: Sample) -> Bool {
+  every at, threshold in sample.thresholds { is_highest(method, threshold, sample.members, at) }
+}
+
+// Whether a threshold that is 0.0001 ppm higher would miss one of the members.
+pub spec fn is_highest(method: Method, threshold: Ppm, members: [Member], analyte: Int) -> Bool {
+  any member in members {
+    member.rule.limits.get(analyte) is some(limit)
+      and not catches(method, threshold.units + 1, members.size, limit)
+  }
+}
+
 // Whether a material at `limit`, diluted `count` times, reads above the threshold by the margin.
-pub spec fn catches(method: Method, threshold: Ppm, count: Int, limit: Ppm) -> Bool {
-  threshold.units * count < limit.units
-    and threshold.units * count * 100 <= limit.units * (100 - method.margin_percent)
+pub spec fn catches(method: Method, threshold_units: Int, count: Int, limit: Ppm) -> Bool {
+  threshold_units * count < limit.units
+    and threshold_units * count * 100 <= limit.units * (100 - method.margin_percent)
 }
 
 // The harm that must never happen. Whatever the members really contain, if one is at or over its

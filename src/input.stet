@@ -56,7 +56,14 @@ pub fn Rows.read<T: Csv + Owned>(self) -> T {
   }
 }
 
-// A problem with the current row.
-pub fn Rows.problem(self, message: Str) -> Problem {
-  Problem { file: @file.name, line: @reader.line, message }
+// Where a row is.
+pub data Place { file: read File, line: Size }
+
+pub fn Place.problem(self, message: Str) -> Problem {
+  Problem { file: @file.name, line: @line, message }
 }
+
+pub fn Rows.place(self) -> Place { Place { file: @file, line: @reader.line } }
+
+// A problem with the current row.
+pub fn Rows.problem(self, message: Str) -> Problem { @place().problem(message) }

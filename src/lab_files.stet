@@ -1,7 +1,8 @@
 // Reads the lab's standing tables, and checks that they agree with each other.
 
 import csv { Csv }
-import ./input { File, Name, Rows, key }
+import ./history { PastResult }
+import ./input { File, Name, Place, key }
 import ./lab { Analyte, KindRule, Level, Limit, Margin, Mass, Method, Percent, PoolSize, Test }
 
 pub data Files { tests: File, analytes: File, kinds: File, limits: File, history: File }
@@ -32,6 +33,8 @@ pub fn read(files: Files) -> List<Test> {
   claim if succeeds {
     every test in result { lab.is_complete(test) }
   }
+
+  claim if succeeds { has_history_of(files.history, result) }
 
   var tests = read_tests(files.tests)
   read_analytes(files.analytes, edit tests)
@@ -77,7 +80,7 @@ fn read_analytes(file: File, edit tests: List<Test>) {
   var rows = input.rows<AnalyteRow>(file)
   while rows.next() {
     row = rows.read<AnalyteRow>()
-    edit test = tests[find_test(rows, tests, row.test)]
+    edit test = tests[find_test(rows.place(), tests, row.test)]
     if test.analytes.any(analyte => key(analyte.name) == key(row.analyte)) {
       fail rows.problem("{row.analyte} is listed twice for {test.name}")
     }
@@ -100,7 +103,7 @@ fn read_kinds(file: File, edit tests: List<Test>) {
   var rows = input.rows<KindRow>(file)
   while rows.next() {
     row = rows.read<KindRow>()
-    edit test = tests[find_test(rows, tests, row.test)]
+    edit test = tests[find_test(rows.place(), tests, row.test)]
     if test.kinds.has(key(row.kind)) {
       fail rows.problem("{row.kind} is listed twice for {test.name}")
     }
@@ -130,9 +133,9 @@ fn read_limits(file: File, edit tests: List<Test>) {
     invariant can_detect(tests, limits)
 
     row = rows.read<LimitRow>()
-    test_at = find_test(rows, tests, row.test)
+    test_at = find_test(rows.place(), tests, row.test)
     test = tests[test_at]
-    analyte_at = find_analyte(rows, test, row.analyte)
+    analyte_at = find_analyte(rows.place(), test, row.analyte)
     if not test.kinds.has(key(row.kind)) {
       fail rows.problem("kinds.csv doesn't require {test.name} of the kind {row.kind}")
     }
@@ -186,22 +189,50 @@ spec fn awaits_history(test: Test) -> Bool { test.analytes.size > 0 and test.his
 fn read_history(file: File, edit tests: List<Test>) {
   proved require every test in tests { lab.is_complete(test) }
   claim every test in tests { lab.is_complete(test) }
+  claim if succeeds { has_history_of(file, tests) }
 
-  var rows = input.rows<HistoryRow>(file)
+  results = past_results(file)
+  for edit test in tests { test.history = history.highest(results, test) }
+  for past in results { check_names(file, tests, past) }
+}
+
+// A result for an unknown test or analyte would otherwise be lost.
+fn check_names(file: File, tests: [Test], past: PastResult) {
+  claim if succeeds { history.counts_in(past, tests) }
+
+  row = Place { file, line: past.line }
+  test = tests[find_test(row, tests, past.test)]
+  analyte = find_analyte(row, test, past.analyte)
+  prove history.measures(past, test, analyte)
+}
+
+// Every row of the file counts toward some test, and each test has the highest of its results.
+pub spec fn has_history_of(file: File, tests: [Test]) -> Bool {
+  past_results(file) returns results
+    and (every test in tests { history.is_recorded(results, test) })
+    and every past in results { history.counts_in(past, tests) }
+}
+
+pub fn past_results(file: File) -> List<PastResult> {
+  var results = List<PastResult>(), rows = input.rows<HistoryRow>(file)
   while rows.next() {
     row = rows.read<HistoryRow>()
-    edit test = tests[find_test(rows, tests, row.test)]
-    analyte_at = find_analyte(rows, test, row.analyte)
     found: Level = if is_nothing_found(row.result_ppm) {
       0
     } else {
       rows.read<MeasuredRow>().result_ppm
     }
 
-    edit highest =
-      test.history.get_or_insert(key(row.material), List.filled(test.analytes.size, Level(0)))
-    highest[analyte_at] = max(highest[analyte_at], found)
+    results.push(PastResult {
+      line: rows.place().line,
+      material: row.material,
+      test: row.test,
+      analyte: row.analyte,
+      found,
+    })
   }
+
+  results
 }
 
 // Labs report a result below the detection limit as ND, or in a form such as <5 or <LOQ.
@@ -209,14 +240,14 @@ fn is_nothing_found(reported: Str) -> Bool {
   reported.equals_no_case_ascii("ND") or reported.starts_with("<")
 }
 
-fn find_test(rows: Rows, tests: [Test], name: Str) -> Size {
+fn find_test(row: Place, tests: [Test], name: Str) -> Size {
   wanted = key(name)
   tests.find_where(test => key(test.name) == wanted)
-    else fail rows.problem("tests.csv has no test {name}")
+    else fail row.problem("tests.csv has no test {name}")
 }
 
-fn find_analyte(rows: Rows, test: Test, name: Str) -> Size {
+fn find_analyte(row: Place, test: Test, name: Str) -> Size {
   wanted = key(name)
   test.analytes.find_where(analyte => key(analyte.name) == wanted)
-    else fail rows.problem("analytes.csv has no analyte {name} for {test.name}")
+    else fail row.problem("analytes.csv has no analyte {name} for {test.name}")
 }

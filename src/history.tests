@@ -1,0 +1,35 @@
+import ./fixtures { lead_test }
+import ./lab { Analyte }
+
+fn metals() -> Test {
+  analytes = ["Pb", "Cd"].map(name => Analyte { name, detection: 5 })
+  Test { ..lead_test(), name: "Metals", analytes }
+}
+
+fn row(material: Str, test: Str, analyte: Str, found: Level) -> PastResult {
+  PastResult { line: 2, material, test, analyte, found }
+}
+
+expect highest([], metals()).is_empty()
+
+test "the highest result counts, in any order and however its names are typed" {
+  var rows = [
+    row("Sơn đỏ", "Metals", "Cd", 80.5),
+    row("SƠN ĐỎ", "metals", "CD", 12),
+    row("So\u{31b}n đo\u{309}", "METALS", "cd", 0),
+  ]
+
+  rows.swap(0, each(0..3))
+  expect highest(rows, metals()) == Map.of_pairs([("sơn đỏ", [0, 80.5])])
+}
+
+test "a result counts only for its own material, test and analyte" {
+  rows = [
+    row("Red", "Metals", "Pb", 7),
+    row("Red", "Total lead", "Pb", 900),
+    row("Blue", "Metals", "Cd", 8),
+    row("Green", "Total lead", "Pb", 900),
+  ]
+
+  expect highest(rows, metals()) == Map.of_pairs([("red", [7, 0]), ("blue", [0, 8])])
+}

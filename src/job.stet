@@ -1,5 +1,6 @@
 // The products that are to be checked, and the materials that they're made of.
 
+import ./input { key }
 import ./lab { Mass }
 
 // One toy of a product, which is a position in the job, yields `per_toy` of the material.
@@ -11,5 +12,9 @@ pub type Sources = List<Source>
 
 // `key` and `kind_key` are the names as the lab's tables look them up.
 pub data Material { name: Text, key: Text, kind: Text, kind_key: Text, sources: Sources }
+
+pub spec fn has_keys(material: Material) -> Bool {
+  material.key == key(material.name) and material.kind_key == key(material.kind)
+}
 
 pub data Job { products: List<Text>, materials: List<Material> }

@@ -12,6 +12,10 @@ JobRow is Csv
 type Listed { name: Text, kind: Text, per_toy: Map<Size, Mass> = Map() }
 
 pub fn read(file: File, tests: [Test]) -> Job {
+  claim if succeeds {
+    every material in result.materials { job.has_keys(material) }
+  }
+
   var products = List<Text>(), positions = Map<Text, Size>(), materials = Map<Text, Listed>()
   var rows = input.rows<JobRow>(file)
   while rows.next() {

@@ -38,15 +38,29 @@ fn read_table(lab: cli.File, name: Str) -> File {
 }
 
 fn planned_sheets(options: Options) -> Text {
-  tests = lab_files.read(lab_files.Files {
+  files = lab_files.Files {
     tests: read_table(options.lab, "tests.csv"),
     analytes: read_table(options.lab, "analytes.csv"),
     kinds: read_table(options.lab, "kinds.csv"),
     limits: read_table(options.lab, "limits.csv"),
     history: read_table(options.lab, "history.csv"),
-  })
+  }
 
-  job = job_file.read(read_file(options.job.path(), options.job.text()), tests)
+  sheets_for(files, read_file(options.job.path(), options.job.text()))
+}
+
+fn sheets_for(files: lab_files.Files, job_table: File) -> Text {
+  // No plan is written out that pools a material against a row of history.csv.
+  claim before report.text(planned_tests, planned_job, planned) {
+    lab_files.past_results(files.history) returns results
+      and planned.samples.size == planned_tests.size
+      and every at, test in planned_tests {
+        plan.pools_no_likely_failure(results, test, planned_job, planned.samples[at])
+      }
+  }
+
+  tests = lab_files.read(files)
+  job = job_file.read(job_table, tests)
   report.text(tests, job, plan.make(tests, job))
 }
 

@@ -1,6 +1,8 @@
 // Puts a whole plan together: the samples for every test, and the toys that they come from.
 
 import ./grouping { is_worth_running, times_in, times_sampled }
+import ./history { PastResult }
+import ./input { key }
 import ./job { Job, Material }
 import ./lab { Level, Mg, Test }
 import ./pool { Member, Sample }
@@ -49,6 +51,33 @@ pub spec fn is_true_to(test: Test, job: Job, member: Member) -> Bool {
   test.kinds.get(material.kind_key) == member.rule and match test.history.get(material.key) {
     some(past) => member.past == past
     none => member.past.all(level => level == 0)
+  }
+}
+
+// The harm, in terms of the rows of history.csv: whichever row names a pooled material, its result
+// is below the lab's share of that material's limit.
+pub spec fn pools_no_likely_failure(
+  results: [PastResult],
+  test: Test,
+  job: Job,
+  samples: [Sample],
+) -> Bool {
+  every sample in samples {
+    sample.members.size == 1 or every member in sample.members {
+      job.materials.get(member.material) is some(material)
+        and has_low_results(results, test, material)
+    }
+  }
+}
+
+pub spec fn has_low_results(results: [PastResult], test: Test, material: Material) -> Bool {
+  rule = test.kinds.get(key(material.kind)) else return false
+  rule.limits.size == test.analytes.size and every past in results {
+    every at, limit in rule.limits {
+      if key(past.material) == key(material.name) and history.measures(past, test, at) {
+        past.found.units * 100 < limit.units * test.method.alone_percent
+      }
+    }
   }
 }
 

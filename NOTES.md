@@ -27,6 +27,8 @@ The spec is a short brief. These are the choices that the lab should confirm.
 ## Other rules
 - A pool isn't made if its members' highest past results would add up to a retest.
 - A past result such as `ND` or `<5` counts as nothing found, whatever number follows the `<`.
+- In a name, any run of spaces counts as one space, and invisible characters are ignored. Accents
+  count, but not whether they were typed as one character or two.
 - Past results for materials outside the job are allowed, so a misspelled name there isn't caught.
   The weighing sheets mark each material that has no past results for the test.
 - Portions are rounded down to 0.1 mg. If that leaves a pool lighter than a full sample, its detection

@@ -16,10 +16,14 @@ pub Problem is Shown {
 
 pub fn File.problem(self, message: Str) -> Problem { Problem { file: @name, line: none, message } }
 
-pub type Name = Text where not unicode.trim(it).is_empty(), "can't be blank"
+pub type Name = Text where not key(it).is_empty(), "can't be blank"
 
-// Names match whatever their case, and however their accents were typed.
-pub fn key(name: Str) -> Text { unicode.name_key(name) }
+// Names match whatever their case, however their accents and spaces were typed, and whatever
+// invisible characters were pasted in with them.
+pub fn key(name: Str) -> Text {
+  visible = unicode.split_where(name, unicode.is_default_ignorable).join("")
+  unicode.name_key(unicode.words(visible).join(" "))
+}
 
 // Goes through the rows of a File.
 pub type Rows { file: read File, reader: csv.Reader, decimal_mark: csv.DecimalMark }

@@ -27,6 +27,13 @@ test "names match whatever their case, spaces at the ends or way of typing accen
   expect job.materials.size == 1 and job.materials[0].name == "Sơn đỏ"
 }
 
+test "names that look different are different materials" {
+  job = read_text(
+    "{header}Xe,Sơn đỏ,paint,1\nXe,{each("Son đỏ", "Sơn đô", "Sơnđỏ", "Sơn đỏ 2")},paint,2\n"
+  )
+  expect job.materials.size == 2
+}
+
 test "a Vietnamese spreadsheet's file is read, with its decimal commas" {
   job = read_text("\u{feff}Kind;Product;Note;Material;MG_per_toy\r\npaint;Xe;x;Đỏ;2,5\r\n;;;;\r\n")
   expect job.materials[0].sources[0].per_toy == 2.5
@@ -54,6 +61,7 @@ test "an incomplete or contradictory job is refused" {
   expect refusal("") == "job.csv: the header has no column product"
   expect refusal(header) == "job.csv: there are no materials"
   expect refusal("{header}Car, ,paint,1\n") == "job.csv, line 2: material can't be blank"
+  expect refusal("{header}Car,\u{200b},paint,1\n") == "job.csv, line 2: material can't be blank"
   expect refusal("{header}Car,Red,pant,1\n")
     == "job.csv, line 2: no test is required of the kind pant"
   expect refusal("{header}Car,Red,paint,1\ncar,red,paint,2\n")

@@ -52,6 +52,12 @@ test "a kind with a blank group is never pooled" {
   expect tests[0].kinds.get("metal") == KindRule { group: none, limits: [100, 2.5] }
 }
 
+test "a group that only looks blank is blank" {
+  limits = "Metals,Pb,metal,100\nMetals,Cd,metal,100\n"
+  tests = read(lab_with(kinds: "Metals,metal,{each("\u{a0}", "\u{200b}")}\n", limits: limits))
+  expect tests[0].kinds.get("metal") == KindRule { group: none, limits: [100, 100] }
+}
+
 test "a row that is given twice is refused" {
   expect refusal(lab_with(tests: "metals,50,10,5,20,50"))
     == "tests.csv, line 3: metals is listed twice"
@@ -107,6 +113,19 @@ test "the highest past result counts, wherever it is in the file" {
     lab_with(history: "Red,Metals,Pb,12\nred,Metals,Pb,80.5\nRed,Metals,Pb,3\nBlue,Metals,Cd,7\n")
   )
   expect tests[0].history.get("red") == [80.5, 0] and tests[0].history.get("blue") == [0, 7]
+}
+
+test "a past result is found however the spaces in its names were typed" {
+  name = each(
+    "Sơn  cam",
+    "Sơn\u{a0}cam",
+    "Sơn\tcam",
+    "\"Sơn \r\ncam\"",
+    "\u{a0}Sơn cam",
+    "Sơn \u{200b}cam\u{feff}",
+  )
+  tests = read(lab_with(history: "Sơn cam,Metals,Pb,ND\n{name},Metals,Pb,500\n"))
+  expect tests[0].history == Map.of_pairs([("sơn cam", [500, 0])])
 }
 
 test "a result below detection counts as nothing found, and doesn't erase an earlier one" {

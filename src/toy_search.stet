@@ -4,10 +4,16 @@
 
 import ./job { Job }
 import ./lab { Mg }
+import ./supply
 import ./teardown
 
 // Masses here are in tenths of a milligram, and wide enough for any count of toys times any yield.
 type Part { material: Size, per_toy: i128 }
+
+// The job turned around, with a list of parts for each product. Only proofs read the other fields.
+type Catalog { products: List<List<Part>>, job: ProofOnly<Job>, needs: ProofOnly<List<Mg>> }
+  claim @needs.size == @job.materials.size
+  claim every product, parts in @products { lists(parts, product, @job) }
 
 // `surplus` is what the toys yield of each material beyond its need, and is negative for a
 // shortage.
@@ -18,28 +24,52 @@ const max_rounds = 8
 
 // Returns a count for each product. The toys are enough, and none of them could be left out.
 pub fn suggest(job: Job, needs: [Mg]) -> List<Int> {
-  products = parts_by_product(job)
+  require needs.size == job.materials.size
+  claim result.size == job.products.size
+  claim supply.is_enough(job, needs, result) and supply.has_no_spare(job, needs, result)
+
+  catalog = Catalog {
+    products: parts_by_product(job),
+    job: proof_only(job),
+    needs: proof_only(needs),
+  }
+
   var choice = Choice {
-    toys: List.filled(products.size, 0),
+    toys: List.filled(catalog.products.size, 0),
     surplus: needs.map(need => -i128(need.units)),
   }
 
   // A material that only one product has leaves no choice, so those toys come first.
   for at, material in job.materials {
+    invariant is_tallied(choice, catalog)
+
     [source] = material.sources else continue
     lacking = teardown.toys_for(needs[at], source) - choice.toys[source.product]
-    if lacking > 0 { choice.add(products, source.product, lacking) }
+    if lacking > 0 { choice.add(catalog, source.product, lacking) }
   }
 
   richest = job.materials.map(
     material => material.sources.map(source => source.per_toy.units).max()
       else panic("a material has a source")
   )
-  choice.fill(products, richest)
-  for product in 0..products.size { choice.trim(products, product) }
+  choice.fill(catalog, richest)
+  for product in 0..catalog.products.size {
+    invariant is_met(choice, catalog)
+    invariant every done in 0..product { is_trimmed(choice, catalog, done) }
+
+    choice.trim(catalog, product)
+  }
+
   for _ in 0..max_rounds {
+    invariant is_lean(choice, catalog)
+
     before = choice.toys.sum()
-    for product in 0..products.size { choice.trade_for(products, product) }
+    for product in 0..catalog.products.size {
+      invariant is_lean(choice, catalog)
+
+      choice.trade_for(catalog, product)
+    }
+
     if choice.toys.sum() == before { break }
   }
 
@@ -47,9 +77,42 @@ pub fn suggest(job: Job, needs: [Mg]) -> List<Int> {
 }
 
 fn parts_by_product(job: Job) -> List<List<Part>> {
+  claim result.size == job.products.size
+  claim every product, parts in result { lists(parts, product, job) }
+
   var products = List.filled(job.products.size, List<Part>())
   for at, material in job.materials {
-    for source in material.sources {
+    invariant products.size == job.products.size
+    invariant every product, parts in products {
+      every part in parts { is_part_of(part, product, job) }
+    }
+
+    invariant every product, parts in products {
+      every other, each in job.materials {
+        yield_of(parts, other) == if other < at { supply.per_toy(each.sources, product) } else { 0 }
+      }
+    }
+
+    for source_at, source in material.sources {
+      invariant products.size == job.products.size
+      invariant every product, parts in products {
+        every part in parts { is_part_of(part, product, job) }
+      }
+
+      invariant every product, parts in products {
+        every other, each in job.materials {
+          yield_of(parts, other)
+            == if other < at {
+              supply.per_toy(each.sources, product)
+            } else if other == at {
+              supply.per_toy(material.sources[..source_at], product)
+            } else {
+              0
+            }
+        }
+      }
+
+      proof supply.per_toy_of_source(material.sources, source_at)
       products[source.product].push(Part { material: at, per_toy: source.per_toy.units })
     }
   }
@@ -57,24 +120,52 @@ fn parts_by_product(job: Job) -> List<List<Part>> {
   products
 }
 
-fn Choice.add(edit self, products: [List<Part>], product: Size, count: Int) {
+fn Choice.add(edit self, catalog: Catalog, product: Size, count: Int) {
+  proved require is_tallied(self, catalog) and product < @toys.size and @toys[product] + count >= 0
+  claim is_tallied(self, catalog)
+  claim @toys == (old @toys).with_item_at(product, old @toys[product] + count)
+  claim every material, amount in @surplus {
+    amount == (old @surplus)[material] + yield_of(catalog.products[product], material) * count
+  }
+
   @toys[product] += count
-  for part in products[product] { @surplus[part.material] += part.per_toy * count }
+  for at, part in catalog.products[product] {
+    invariant @surplus.size == old @surplus.size
+    invariant every material, amount in @surplus {
+      amount
+        == (old @surplus)[material] + yield_of(catalog.products[product][..at], material) * count
+    }
+
+    @surplus[part.material] += part.per_toy * count
+  }
+
+  prove every material in catalog.job.materials {
+    supply.total(@toys, material.sources)
+      == supply.total(old @toys, material.sources)
+        + count * supply.per_toy(material.sources, product)
+  } by {
+    supply.total_after_change(old @toys, @toys, product, material.sources)
+  }
 }
 
 // Adds the most useful toys until nothing is short.
-fn Choice.fill(edit self, products: [List<Part>], richest: [Int]) {
+fn Choice.fill(edit self, catalog: Catalog, richest: [Int]) {
+  proved require is_tallied(self, catalog)
+  claim is_met(self, catalog)
+
   while @surplus.any(amount => amount < 0) {
-    best = products.find_max_by(parts => @usefulness(parts, richest))
+    invariant is_tallied(self, catalog)
+
+    best = catalog.products.find_max_by(parts => @usefulness(parts, richest))
       else panic("a shortage has a source")
 
     // The product stays just as useful until one of its materials is within a toy of enough.
-    whole_toys = products[best]
+    whole_toys = catalog.products[best]
         .filter(part => @surplus[part.material] < 0)
         .map(part => -@surplus[part.material] / part.per_toy)
         .min()
       else panic("a useful product eases a shortage")
-    @add(products, best, max(Int(whole_toys), 1))
+    @add(catalog, best, max(Int(whole_toys), 1))
   }
 }
 
@@ -92,29 +183,97 @@ fn Choice.usefulness(self, parts: [Part], richest: [Int]) -> F64 {
 }
 
 // Leaves out as many of the product's toys as can be spared.
-fn Choice.trim(edit self, products: [List<Part>], product: Size) {
+fn Choice.trim(edit self, catalog: Catalog, product: Size) {
+  proved require is_met(self, catalog) and product < @toys.size
+  claim is_met(self, catalog) and is_trimmed(self, catalog, product)
+  claim every other in 0..@toys.size {
+    if is_trimmed(old self, catalog, other) { is_trimmed(self, catalog, other) }
+  }
+
   var spare = i128(@toys[product])
-  for part in products[product] {
+  for at, part in catalog.products[product] {
+    invariant 0 <= spare <= @toys[product]
+    invariant every each in catalog.products[product][..at] {
+      spare * each.per_toy <= @surplus[each.material]
+    }
+
+    invariant spare == @toys[product] or any each in catalog.products[product] {
+      @surplus[each.material] - spare * each.per_toy < each.per_toy
+    }
+
     if spare == 0 { return }
     spare = min(spare, @surplus[part.material] / part.per_toy)
   }
 
-  @add(products, product, -Int(spare))
+  @add(catalog, product, -Int(spare))
 }
 
 // Tries more of this product's toys, in ever smaller steps, and keeps each step that frees a
 // greater number of other toys.
-fn Choice.trade_for(edit self, products: [List<Part>], product: Size) {
+fn Choice.trade_for(edit self, catalog: Catalog, product: Size) {
+  proved require is_lean(self, catalog) and product < @toys.size
+  claim is_lean(self, catalog)
+
   var step = @toys.max() else return
   while step > 0 {
+    invariant is_lean(self, catalog)
+
     var trial = copy self
-    trial.add(products, product, step)
-    for other in 0..products.size {
-      if other != product { trial.trim(products, other) }
+    trial.add(catalog, product, step)
+    for other in 0..catalog.products.size {
+      invariant is_met(trial, catalog)
+      invariant every done in 0..other { done == product or is_trimmed(trial, catalog, done) }
+
+      if other != product { trial.trim(catalog, other) }
     }
 
-    trial.trim(products, product)
+    trial.trim(catalog, product)
     if trial.toys.sum() < @toys.sum() { self = trial }
     step /= 2
   }
+}
+
+// ## What the search keeps true
+
+// The parts are exactly what one toy of the product yields.
+spec fn lists(parts: [Part], product: Int, job: Job) -> Bool {
+  (every part in parts { is_part_of(part, product, job) }) and every at, material in job.materials {
+    yield_of(parts, at) == supply.per_toy(material.sources, product)
+  }
+}
+
+spec fn is_part_of(part: Part, product: Int, job: Job) -> Bool {
+  part.material < job.materials.size
+    and 0 < part.per_toy == supply.per_toy(job.materials[part.material].sources, product)
+}
+
+spec fn yield_of(parts: [Part], material: Int) -> Int {
+  parts.sum(part => if part.material == material { part.per_toy } else { 0 })
+}
+
+// The surplus is right for the toys.
+spec fn is_tallied(choice: Choice, catalog: Catalog) -> Bool {
+  choice.toys.size == catalog.products.size
+    and choice.surplus.size == catalog.needs.size
+    and (every count in choice.toys { count >= 0 })
+    and every at, material in catalog.job.materials {
+      choice.surplus[at] == supply.total(choice.toys, material.sources) - catalog.needs[at].units
+    }
+}
+
+spec fn is_met(choice: Choice, catalog: Catalog) -> Bool {
+  is_tallied(choice, catalog) and every amount in choice.surplus { amount >= 0 }
+}
+
+// None of the product's toys can be spared.
+spec fn is_trimmed(choice: Choice, catalog: Catalog, product: Int) -> Bool {
+  is_tallied(choice, catalog)
+    and 0 <= product < choice.toys.size
+    and (choice.toys[product] == 0
+      or any part in catalog.products[product] { choice.surplus[part.material] < part.per_toy })
+}
+
+spec fn is_lean(choice: Choice, catalog: Catalog) -> Bool {
+  is_met(choice, catalog)
+    and every product in 0..choice.toys.size { is_trimmed(choice, catalog, product) }
 }

@@ -6,6 +6,7 @@ import ./input { key }
 import ./job { Job, Material }
 import ./lab { Level, Mg, Test }
 import ./pool { Member, Sample }
+import ./supply
 import ./teardown { Teardown }
 import ./toy_search
 
@@ -27,9 +28,31 @@ pub fn make(tests: [Test], job: Job) -> Plan {
       and teardown.provides(result.teardown.toys, material.sources, result.teardown.taken[at])
   }
 
+  claim result.teardown.toys.size == job.products.size and needs_every_toy(job, result)
+
   samples = tests.map(test => samples_for(test, job))
   needs = needs_of(job, samples)
-  Plan { samples, teardown: teardown.collect(job, needs, toy_search.suggest(job, needs)) }
+  suggested = toy_search.suggest(job, needs)
+  collected = teardown.collect(job, needs, suggested)
+  prove every material in job.materials {
+    supply.total(collected.toys, material.sources) <= supply.total(suggested, material.sources)
+  }
+
+  prove supply.has_no_spare(job, needs, collected.toys)
+  Plan { samples, teardown: collected }
+}
+
+// With one toy fewer of any product, all the toys together would hold less of some material than
+// the samples use.
+pub spec fn needs_every_toy(job: Job, plan: Plan) -> Bool {
+  toys = plan.teardown.toys
+  every product, count in toys {
+    count == 0
+      or count > 0 and any at, material in job.materials {
+        supply.total(toys, material.sources) - supply.per_toy(material.sources, product)
+          < used(plan.samples, at)
+      }
+  }
 }
 
 // Each material is in one sample if its kind requires the test, and otherwise in none.

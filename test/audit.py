@@ -13,10 +13,19 @@ from collections import Counter, defaultdict, namedtuple
 from fractions import Fraction
 
 KINDS = ["paint", "ink", "pvc", "abs", "metal"]
+MG_STEP, PPM_STEP = Fraction(1, 10), Fraction(1, 10_000)
+BLANK = "_" * 10
 
 # `detection` is keyed by analyte, `groups` by kind, and the other two by (kind or material, analyte).
 Test = namedtuple("Test", "sample min_portion max_pool margin alone detection groups limits past")
 
+# What the sheets say. A `note` or a `remark` is a list of one text, or empty.
+Collected = namedtuple("Collected", "product material per_toy mg note")
+Member = namedtuple("Member", "material kind portion reserve remark")
+Sample = namedtuple("Sample", "members thresholds")
+
+
+# ## Random input
 
 def random_test(rng, kind_of, analyte_count, kinds):
     detection = {f"a{n}": Fraction(rng.randint(1, 400), 16) for n in range(analyte_count)}
@@ -68,63 +77,128 @@ def write_input(tests, kind_of, per_toy):
                 [(product, material, kind_of[material], mg) for (product, material), mg in per_toy.items()])
 
 
-def read_sheets(text):
-    """Returns the toys of each product, what is collected from them, and the samples."""
-    toys, collected, samples = {}, Counter(), []
-    for line in text.splitlines():
-        if found := re.match(r"(p\d+): (no|\d+) toy", line):
-            product = found[1]
-            toys[product] = 0 if found[2] == "no" else int(found[2])
-        elif found := re.match(r"  (m\d+) +[\d.]+ +([\d.]+)", line):
-            collected[product, found[1]] += Fraction(found[2])
-        elif found := re.match(r"(t\d+) #", line):
-            members, thresholds = [], {}
-            samples.append((found[1], members, thresholds))
-        elif found := re.match(r"  (m\d+) +[a-z]+ +([\d.]+) +([\d.]+)", line):
-            members.append((found[1], Fraction(found[2]), Fraction(found[3])))
-        elif found := re.match(r"  (a\d+) +([\d.]+)", line):
-            thresholds[found[1]] = Fraction(found[2])
-    return toys, collected, samples
+# ## Reading the sheets. A line that isn't understood fails the audit.
+
+def match(pattern, line):
+    found = re.fullmatch(pattern, line)
+    assert found, f"{line!r} isn't {pattern!r}"
+    return found.groups()
 
 
-def audit_sample(test, kind_of, members, thresholds):
-    total = sum(portion for _, portion, _ in members)
+def cells(line):
+    return re.split(" {2,}", line.strip(" "))
+
+
+def counted(count, noun):
+    return f"{count} {noun}" + ("" if count == 1 else "s")
+
+
+def read_sections(text):
+    """Returns each heading's blocks, which are lists of lines."""
+    before, *parts = re.split(r"^== (.+) ==\n", text, flags=re.MULTILINE)
+    headings = parts[::2]
+    assert before == "" and len(set(headings)) == len(headings)
+    return {
+        heading: [block.split("\n") for block in body.strip("\n").split("\n\n")]
+        for heading, body in zip(headings, parts[1::2])
+    }
+
+
+def read_toys(blocks):
+    """Returns the toys of each product, and the rows of what is collected from them."""
+    toys, collected = {}, []
+    for title, *lines in blocks:
+        if lines:
+            product, count = match(r"(.+): (\d+) toys?", title)
+            assert cells(lines[0]) == ["Material", "Per toy mg", "Collect mg"]
+        else:
+            (product,), count = match("(.+): no toys, since its materials come from other products", title), 0
+        assert product not in toys
+        toys[product] = int(count)
+        for material, per_toy, mg, *note in map(cells, lines[1:]):
+            collected.append(Collected(product, material, Fraction(per_toy), Fraction(mg), note))
+    return toys, collected
+
+
+def read_sample(test_name, number, block):
+    size, total = match(rf"{test_name} #{number}: (alone|pool of \d+), ([\d.]+) mg", block[0])
+    header, *rows = map(cells, block[1:])
+    assert header == ["Material", "Kind", "Weigh mg", "Reserve mg", "Weighed mg"]
+    middle = [row[0] for row in rows].index("Analyte")
+    members, thresholds = [], {}
+    for material, kind, portion, reserve, blank, *remark in rows[:middle]:
+        assert blank == BLANK
+        members.append(Member(material, kind, Fraction(portion), Fraction(reserve), remark))
+    for analyte, threshold, blank in rows[middle + 1:]:
+        assert blank == BLANK and analyte not in thresholds
+        thresholds[analyte] = Fraction(threshold)
+
+    is_pool = len(members) > 1
+    assert size == (f"pool of {len(members)}" if is_pool else "alone")
+    assert Fraction(total) == sum(member.portion for member in members)
+    title = "Retest each above ppm" if is_pool else "Fails above ppm"
+    assert rows[middle] == ["Analyte", title, "Reading ppm"], "a reading has the wrong heading"
+    return Sample(members, thresholds)
+
+
+# ## The rules
+
+def remark_for(test, kind, material):
+    past = {a: test.past[material, a] for a in test.detection if (material, a) in test.past}
+    if any(found * 100 >= test.limits[kind, a] * test.alone for a, found in past.items()):
+        return ["likely failure"]
+    return [] if past else ["no past results"]
+
+
+def retest_reading(test, kinds, analyte):
+    """README.md's formula, rounded as NOTES.md says."""
+    diluted = min(test.limits[kind, analyte] for kind in kinds) / len(kinds)
+    reading = diluted * (100 - test.margin) / 100 // PPM_STEP * PPM_STEP
+    return reading if reading < diluted else reading - PPM_STEP
+
+
+def audit_sample(test, kind_of, sample):
+    members, thresholds = sample
+    assert list(thresholds) == list(test.detection), "an analyte has no reading"
+    for member in members:
+        assert member.kind == kind_of[member.material]
+        assert member.remark == remark_for(test, member.kind, member.material), "a wrong remark"
+
     if len(members) == 1:
-        kind = kind_of[members[0][0]]
-        assert total == test.sample
-        assert thresholds == {analyte: test.limits[kind, analyte] for analyte in test.detection}
+        assert members[0].portion == test.sample and members[0].reserve == 0
+        assert thresholds == {analyte: test.limits[members[0].kind, analyte] for analyte in test.detection}
         return
 
-    groups = {test.groups[kind_of[material]] for material, _, _ in members}
+    kinds = [member.kind for member in members]
+    groups = {test.groups[kind] for kind in kinds}
     assert len(groups) == 1 and "" not in groups, "kinds that aren't allowed together"
+    total = sum(member.portion for member in members)
     assert len(members) <= test.max_pool and total <= test.sample
-    for material, portion, reserve in members:
+    for material, kind, portion, reserve, _ in members:
         assert portion >= test.min_portion and reserve == test.sample
+        assert portion == test.sample / len(members) // MG_STEP * MG_STEP
         for analyte, detection in test.detection.items():
-            limit = test.limits[kind_of[material], analyte]
+            limit = test.limits[kind, analyte]
             reading = limit * portion / total
             assert reading > thresholds[analyte], "a member at its limit wouldn't be retested"
             assert reading * (100 - test.margin) / 100 >= thresholds[analyte], "too little margin"
             assert thresholds[analyte] * total >= detection * test.sample, "too dilute to detect"
             assert test.past.get((material, analyte), 0) * 100 < limit * test.alone, "a likely failure"
 
+    for analyte, threshold in thresholds.items():
+        assert threshold == retest_reading(test, kinds, analyte), "a needlessly low retest reading"
+        expected = sum(test.past.get((m.material, analyte), 0) * m.portion for m in members) / total
+        assert expected <= threshold, "past results add up to a retest"
 
-def audit(tests, kind_of, per_toy, text):
-    toys, collected, samples = read_sheets(text)
-    sampled, used = Counter(), Counter()
-    for name, members, thresholds in samples:
-        audit_sample(tests[name], kind_of, members, thresholds)
-        for material, portion, reserve in members:
-            sampled[name, material] += 1
-            used[material] += portion + reserve
-    assert sampled == Counter(
-        (name, material) for name, test in tests.items() for material, kind in kind_of.items()
-        if kind in test.groups
-    ), "a material isn't in exactly one sample for each of its tests"
 
+def audit_toys(per_toy, used, toys, collected):
+    assert set(toys) == {product for product, _ in per_toy}, "a product isn't listed"
+    assert len({(row.product, row.material) for row in collected}) == len(collected)
     in_hand = Counter()
-    for (product, material), mg in collected.items():
-        assert mg <= toys[product] * per_toy[product, material], "more than the toys provide"
+    for product, material, each, mg, note in collected:
+        assert each == per_toy[product, material]
+        assert 0 < mg <= toys[product] * each, "more than the toys provide"
+        assert note == ([] if mg == used[material] else [f"part of {float(used[material]):.1f} mg"])
         in_hand[material] += mg
     assert in_hand == used, "what is collected isn't what is weighed and reserved"
 
@@ -134,7 +208,42 @@ def audit(tests, kind_of, per_toy, text):
         parts[product].append((material, mg))
     for product, count in toys.items():
         assert count == 0 or any(supply[m] - mg < used[m] for m, mg in parts[product]), "a spare toy"
-    return sum(len(members) > 1 for _, members, _ in samples)
+
+
+def audit_summary(kind_of, toys, samples, blocks):
+    (counts, _), table = blocks
+    assert counts == (
+        f"{counted(len(kind_of), 'material')} in {counted(len(toys), 'product')}, "
+        f"with {counted(sum(toys.values()), 'toy')} to take apart."
+    )
+    rows = [["Test", "Materials", "Samples", "Saved"]]
+    for name, of_test in [*samples.items(), ("All tests", sum(samples.values(), []))]:
+        materials = sum(len(sample.members) for sample in of_test)
+        rows.append([name, str(materials), str(len(of_test)), str(materials - len(of_test))])
+    assert [cells(line) for line in table] == rows, "the summary's counts are wrong"
+
+
+def audit(tests, kind_of, per_toy, text):
+    sections = read_sections(text)
+    samples, used = {}, Counter()
+    for name, test in tests.items():
+        blocks = sections.pop(f"Weighing sheet: {name}", [])
+        samples[name] = [read_sample(name, number, block) for number, block in enumerate(blocks, 1)]
+        for sample in samples[name]:
+            audit_sample(test, kind_of, sample)
+
+        members = [member for sample in samples[name] for member in sample.members]
+        assert sorted(member.material for member in members) == sorted(
+            material for material, kind in kind_of.items() if kind in test.groups
+        ), "a material isn't in exactly one sample for each of its tests"
+        for member in members:
+            used[member.material] += member.portion + member.reserve
+
+    toys, collected = read_toys(sections.pop("Toys to take apart"))
+    audit_toys(per_toy, used, toys, collected)
+    audit_summary(kind_of, toys, samples, sections.pop("Pooling plan"))
+    assert not sections
+    return sum(len(sample.members) > 1 for of_test in samples.values() for sample in of_test)
 
 
 def run(seed, materials, products, test_count, analytes):

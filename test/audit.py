@@ -4,20 +4,25 @@
 The audit knows only the input tables and the text that a technician would read. It follows the
 rules in NOTES.md, in exact fractions. The last job is far larger than a real one.
 """
+import csv
 import os
 import random
 import re
 import subprocess
 import time
+import unicodedata
 from collections import Counter, defaultdict, namedtuple
+from decimal import Decimal
 from fractions import Fraction
 
-KINDS = ["paint", "ink", "pvc", "abs", "metal"]
+KINDS = ["Sơn", "mực in", "PVC", "ABS", "kim loại"]
+NOTHING_FOUND = ["ND", "nd", "<5", "< 9999", "<LOQ"]
 MG_STEP, PPM_STEP = Fraction(1, 10), Fraction(1, 10_000)
 BLANK = "_" * 10
 
-# `detection` is keyed by analyte, `groups` by kind, and the other two by (kind or material, analyte).
-Test = namedtuple("Test", "sample min_portion max_pool margin alone detection groups limits past")
+# `detection` is keyed by analyte, `groups` by kind, and the other three by (kind or material, analyte).
+# `results` has the rows of history.csv, and `past` the highest of them.
+Test = namedtuple("Test", "sample min_portion max_pool margin alone detection groups limits results past")
 
 # What the sheets say. A `note` or a `remark` is a list of one text, or empty.
 Collected = namedtuple("Collected", "product material per_toy mg note")
@@ -27,54 +32,105 @@ Sample = namedtuple("Sample", "members thresholds")
 
 # ## Random input
 
+def random_results(rng, limit, alone):
+    """A few past results, of which some are at the line for a likely failure or just below it."""
+    line = -(-limit * alone / 100 // PPM_STEP) * PPM_STEP
+    numbers = [limit * tenths // 10 for tenths in [0, 1, 2, 4, 5, 10, 30]] + [line, line - PPM_STEP]
+    return rng.choices(numbers + NOTHING_FOUND, k=rng.choice([1, 1, 2, 4]))
+
+
 def random_test(rng, kind_of, analyte_count, kinds):
-    detection = {f"a{n}": Fraction(rng.randint(1, 400), 16) for n in range(analyte_count)}
+    detection = {f"Chất {n}": Fraction(rng.randint(1, 400), 16) for n in range(analyte_count)}
     limits = {
         (kind, analyte): least * rng.choice([1, 3, 4, 5] + [10, 40] * analyte_count * 3)
         for kind in kinds
         for analyte, least in detection.items()
     }
-    past = {
-        (material, analyte): limits[kind, analyte] * rng.choice([0, 1, 2, 4, 5, 10, 30]) // 10
-        for material, kind in kind_of.items()
-        for analyte in [rng.choice(list(detection))]
-        if kind in kinds and rng.random() < 0.4
+    alone = rng.choice([20, 50, 100])
+
+    # The lab also has results for materials outside the job, and for kinds that no longer need the test.
+    results = {
+        (material, analyte): random_results(rng, limits.get((kind, analyte), Fraction(90)), alone)
+        for material, kind in {**kind_of, "Sơn cũ": kinds[0]}.items()
+        if rng.random() < 0.4
+        for analyte in rng.sample(list(detection), rng.randint(1, min(analyte_count, 3)))
     }
     return Test(
         sample=Fraction(rng.randint(200, 2500), 10),
         min_portion=rng.choice([1, 10, 25]),
-        max_pool=rng.choice([2, 3, 5, 10]),
+        max_pool=rng.choice([1, 2, 3, 3, 5, 5, 10, 10]),
         margin=rng.choice([0, 20, 35]),
-        alone=rng.choice([20, 50, 100]),
+        alone=alone,
         detection=detection,
-        groups={kind: rng.choice(["x", "x", "y", ""]) for kind in kinds},
+        groups={kind: rng.choice(["Nhóm x", "Nhóm x", "Nhóm y", ""]) for kind in kinds},
         limits=limits,
-        past=past,
+        results=results,
+        past={key: max(0 if each in NOTHING_FOUND else each for each in found) for key, found in results.items()},
     )
 
 
-def write_table(path, header, rows):
-    with open(path, "w") as file:
-        print(header, file=file)
-        for row in rows:
-            print(*(float(c) if isinstance(c, Fraction) else c for c in row), sep=",", file=file)
+def restyled(rng, name):
+    """The same name with other capitals, or with its accents typed another way."""
+    return unicodedata.normalize(rng.choice(["NFC", "NFD"]), rng.choice([name, name.upper(), name.lower()]))
 
 
-def write_input(tests, kind_of, per_toy):
+def retyped(rng, name):
+    """The same name as someone else might type it, or paste it."""
+    space = rng.choice([" ", " ", "  ", "\u00a0", " \u200b"])
+    return rng.choice(["", " "]) + restyled(rng, name).replace(" ", space) + rng.choice(["", space])
+
+
+def shuffled(rng, items):
+    return rng.sample(list(items), len(items))
+
+
+def write_table(rng, path, header, rows):
+    """Saves a table as an English or a Vietnamese spreadsheet would, with its columns in any order."""
+    separator, decimal_mark = rng.choice([",.", ";,"])
+    names = header.split(",")
+    columns = shuffled(rng, range(len(names)))
+
+    def text(cell):
+        if isinstance(cell, Fraction):
+            return str(Decimal(cell.numerator) / cell.denominator).replace(".", decimal_mark)
+        return cell
+
+    with open(path, "w", encoding=rng.choice(["utf-8", "utf-8-sig"]), newline="") as file:
+        writer = csv.writer(file, delimiter=separator, lineterminator=rng.choice(["\n", "\r\n"]))
+        for row in [names, *rows]:
+            writer.writerow(text(row[column]) for column in columns)
+            if rng.random() < 0.02:
+                writer.writerow("" for _ in columns)
+
+
+def job_rows(rng, kind_of, per_toy):
+    """The sheets print a name as it first appears, so only the later rows retype it."""
+    seen = set()
+    for product, material in shuffled(rng, per_toy):
+        names = [product, material, kind_of[material]]
+        is_repeat = [product in seen, material in seen, material in seen]
+        yield *(retyped(rng, n) if again else n for n, again in zip(names, is_repeat)), per_toy[product, material]
+        seen |= {product, material}
+
+
+def write_input(rng, tests, kind_of, per_toy):
+    def retype(*names):
+        return [retyped(rng, name) for name in names]
+
     os.makedirs("lab", exist_ok=True)
     each = tests.items()
-    write_table("lab/tests.csv", "test,sample_mg,min_portion_mg,max_pool,margin_percent,alone_percent",
+    write_table(rng, "lab/tests.csv", "test,sample_mg,min_portion_mg,max_pool,margin_percent,alone_percent",
                 [(name, t.sample, t.min_portion, t.max_pool, t.margin, t.alone) for name, t in each])
-    write_table("lab/analytes.csv", "test,analyte,detection_ppm",
-                [(name, *row) for name, t in each for row in t.detection.items()])
-    write_table("lab/kinds.csv", "test,kind,pool_group",
-                [(name, *row) for name, t in each for row in t.groups.items()])
-    write_table("lab/limits.csv", "test,kind,analyte,limit_ppm",
-                [(name, *key, limit) for name, t in each for key, limit in t.limits.items()])
-    write_table("lab/history.csv", "test,material,analyte,result_ppm",
-                [(name, *key, found) for name, t in each for key, found in t.past.items()])
-    write_table("job.csv", "product,material,kind,mg_per_toy",
-                [(product, material, kind_of[material], mg) for (product, material), mg in per_toy.items()])
+    write_table(rng, "lab/analytes.csv", "test,analyte,detection_ppm",
+                [(*retype(name), *row) for name, t in each for row in t.detection.items()])
+    write_table(rng, "lab/kinds.csv", "test,kind,pool_group",
+                shuffled(rng, [retype(name, *row) for name, t in each for row in t.groups.items()]))
+    write_table(rng, "lab/limits.csv", "test,kind,analyte,limit_ppm",
+                shuffled(rng, [(*retype(name, *key), ppm) for name, t in each for key, ppm in t.limits.items()]))
+    write_table(rng, "lab/history.csv", "test,material,analyte,result_ppm", shuffled(rng, [
+        (*retype(name, *key), result) for name, t in each for key, found in t.results.items() for result in found
+    ]))
+    write_table(rng, "job.csv", "product,material,kind,mg_per_toy", job_rows(rng, kind_of, per_toy))
 
 
 # ## Reading the sheets. A line that isn't understood fails the audit.
@@ -243,34 +299,36 @@ def audit(tests, kind_of, per_toy, text):
     audit_toys(per_toy, used, toys, collected)
     audit_summary(kind_of, toys, samples, sections.pop("Pooling plan"))
     assert not sections
-    return sum(len(sample.members) > 1 for of_test in samples.values() for sample in of_test)
 
 
 def run(seed, materials, products, test_count, analytes):
-    """Audits one random job, and returns its number of pools and the seconds that it took."""
+    """Audits one random job, and returns its sheets and the seconds that it took."""
     rng = random.Random(seed)
-    kind_of = {f"m{n}": rng.choice(KINDS) for n in range(materials)}
+    kind_of = {restyled(rng, f"Màu đỏ {n}"): rng.choice(KINDS) for n in range(materials)}
     per_toy = {
-        (f"p{product}", material): Fraction(rng.randint(5, 3000), 10)
+        (f"Xe đua {product}", material): Fraction(rng.randint(5, 3000), 10)
         for material in kind_of
         for product in rng.sample(range(products), min(products, rng.choice([1, 2, 3, 12])))
     }
     tests = {
-        f"t{n}": random_test(rng, kind_of, analytes, rng.sample(KINDS, 3) if n else KINDS)
+        f"Phép thử {n}": random_test(rng, kind_of, analytes, rng.sample(KINDS, 3) if n else KINDS)
         for n in range(test_count)
     }
-    write_input(tests, kind_of, per_toy)
+    write_input(rng, tests, kind_of, per_toy)
     start = time.monotonic()
-    text = subprocess.check_output([os.environ["PROGRAM"], "lab", "job.csv"], text=True)
+    text = subprocess.check_output([os.environ["PROGRAM"], "lab", "job.csv"], encoding="utf-8")
     seconds = time.monotonic() - start
     try:
-        return audit(tests, kind_of, per_toy, text), seconds
+        audit(tests, kind_of, per_toy, text)
     except AssertionError as error:
         raise AssertionError(f"seed {seed}: {error}") from error
+    return text, seconds
 
 
 if __name__ == "__main__":
-    pools = sum(run(seed, 1 + seed % 40, 1 + seed % 7, 3, 1 + seed % 3)[0] for seed in range(150))
-    assert pools > 500, "the random jobs hardly pool anything"
-    pools, seconds = run(0, materials=3000, products=500, test_count=5, analytes=19)
-    print(f"3,000 materials in 500 products took {seconds:.1f} s, and made {pools} pools")
+    sheets = "".join(run(seed, 1 + seed % 40, 1 + seed % 7, 3, 1 + seed % 3)[0] for seed in range(150))
+    assert sheets.count("pool of") > 500, "the random jobs hardly pool anything"
+    for words in ["likely failure", "no past results", "part of", "no toys"]:
+        assert sheets.count(words) > 10, f"the random jobs hardly ever print {words!r}"
+    sheets, seconds = run(0, materials=3000, products=500, test_count=5, analytes=19)
+    print(f"3,000 materials in 500 products took {seconds:.1f} s, and made {sheets.count('pool of')} pools")

@@ -144,3 +144,15 @@ test "a past result that can't be used is refused, and not skipped" {
   expect refusal(lab_with(history: "Red,Metals,Lead,200"))
     == "history.csv, line 2: analytes.csv has no analyte Lead for Metals"
 }
+
+test "a damaged history is refused, so that no later row is lost" {
+  expect refusal(lab_with(history: "Red,Metals,Pb,\"<5\nBlue,Metals,Pb,500\n"))
+    == "history.csv, line 2: a quote isn't closed"
+  expect refusal(lab_with(history: "Red,Metals,Pb,1\n\nRed,Lead,Pb,500\n"))
+    == "history.csv, line 4: tests.csv has no test Lead"
+
+  text =
+    "material,test,analyte,result_ppm,{each("result_ppm", "Result_PPM")}\nRed,Metals,Pb,1,500\n"
+  expect refusal(Files { ..lab_with(), history: File { name: "history.csv", text } })
+    == "history.csv, line 1: two columns have the same name"
+}

@@ -70,9 +70,7 @@ fn main() -> u8 {
     return io.report(1, "toypool: {system.unquoted_line("{problem}")}")
   }
 
-  io.with_stdout(add => add(sheets)) catch e {
-    return io.report(3, "toypool: the plan is incomplete: {e}")
-  }
+  io.write_stdout(sheets) catch e { return io.report(3, "toypool: the plan is incomplete: {e}") }
 
   0
 }

@@ -1,5 +1,5 @@
 // These tests run the real main on a simulated machine that holds the example.
-import server/scenarios { CommandResult, run_command, write_file }
+import server/scenarios { CommandResult, remove_file, run_command, start_command, write_file }
 
 const example_plan: Str = embed "../example/plan.txt"
 const example: [(Str, [u8])] = embed "../example/"
@@ -35,6 +35,30 @@ test "a file that can't be read gives no plan" with scenarios {
     write_file("job.csv", [0x53, 0xf5, 0x6e])
     expect run_command("lab job.csv")
       == refused("job.csv: isn't UTF-8, so save it as \"CSV UTF-8\"")
+  })
+}
+
+test "a missing or empty table gives no plan, even if it's only the history" with scenarios {
+  with_example(() => {
+    for name in ["history", "limits", "kinds", "analytes", "tests"] {
+      column = if name == "history" { "material" } else { "test" }
+      write_file("lab/{name}.csv", "")
+      expect run_command("lab job.csv")
+        == refused("lab/{name}.csv: the header has no column {column}")
+
+      remove_file("lab/{name}.csv")
+      expect run_command("lab job.csv") == refused("lab/{name}.csv: no such file or folder")
+      write_file("lab/{name}.csv", "")
+    }
+  })
+}
+
+test "a plan that couldn't be written isn't taken for a whole one" with scenarios {
+  with_example(() => {
+    command = start_command("lab job.csv")
+    command.close_output()
+    expect command.wait_for_exit(10s) == 3
+    expect command.stderr().starts_with("toypool: the plan is incomplete: ")
   })
 }
 

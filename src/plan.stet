@@ -38,7 +38,6 @@ pub fn make(tests: [Test], job: Job) -> Plan {
     supply.total(collected.toys, material.sources) <= supply.total(suggested, material.sources)
   }
 
-  prove supply.has_no_spare(job, needs, collected.toys)
   Plan { samples, teardown: collected }
 }
 

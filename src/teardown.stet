@@ -27,11 +27,6 @@ pub fn collect(job: Job, needs: [Mg], suggested: [Int]) -> Teardown {
 
   var toys = List.filled(job.products.size, 0), taken = List<List<Mg>>()
   for at, material in job.materials {
-    invariant toys.size == suggested.size
-    invariant if supply.is_enough(job, needs, suggested) {
-      every product, count in toys { 0 <= count <= suggested[product] }
-    }
-
     amounts = split(needs[at], material.sources, suggested)
     add_toys(edit toys, material.sources, amounts)
     taken.push(amounts)

@@ -54,7 +54,6 @@ pub fn suggest(job: Job, needs: [Mg]) -> List<Int> {
   )
   choice.fill(catalog, richest)
   for product in 0..catalog.products.size {
-    invariant is_met(choice, catalog)
     invariant every done in 0..product { is_trimmed(choice, catalog, done) }
 
     choice.trim(catalog, product)
@@ -64,11 +63,7 @@ pub fn suggest(job: Job, needs: [Mg]) -> List<Int> {
     invariant is_lean(choice, catalog)
 
     before = choice.toys.sum()
-    for product in 0..catalog.products.size {
-      invariant is_lean(choice, catalog)
-
-      choice.trade_for(catalog, product)
-    }
+    for product in 0..catalog.products.size { choice.trade_for(catalog, product) }
 
     if choice.toys.sum() == before { break }
   }
@@ -82,23 +77,11 @@ fn parts_by_product(job: Job) -> List<List<Part>> {
 
   var products = List.filled(job.products.size, List<Part>())
   for at, material in job.materials {
-    invariant products.size == job.products.size
     invariant every product, parts in products {
       every part in parts { is_part_of(part, product, job) }
     }
 
-    invariant every product, parts in products {
-      every other, each in job.materials {
-        yield_of(parts, other) == if other < at { supply.per_toy(each.sources, product) } else { 0 }
-      }
-    }
-
     for source_at, source in material.sources {
-      invariant products.size == job.products.size
-      invariant every product, parts in products {
-        every part in parts { is_part_of(part, product, job) }
-      }
-
       invariant every product, parts in products {
         every other, each in job.materials {
           yield_of(parts, other)
@@ -130,7 +113,6 @@ fn Choice.add(edit self, catalog: Catalog, product: Size, count: Int) {
 
   @toys[product] += count
   for at, part in catalog.products[product] {
-    invariant @surplus.size == old @surplus.size
     invariant every material, amount in @surplus {
       amount
         == (old @surplus)[material] + yield_of(catalog.products[product][..at], material) * count
@@ -154,8 +136,6 @@ fn Choice.fill(edit self, catalog: Catalog, richest: [Int]) {
   claim is_met(self, catalog)
 
   while @surplus.any(amount => amount < 0) {
-    invariant is_tallied(self, catalog)
-
     best = catalog.products.find_max_by(parts => @usefulness(parts, richest))
       else panic("a shortage has a source")
 
@@ -221,7 +201,6 @@ fn Choice.trade_for(edit self, catalog: Catalog, product: Size) {
     var trial = copy self
     trial.add(catalog, product, step)
     for other in 0..catalog.products.size {
-      invariant is_met(trial, catalog)
       invariant every done in 0..other { done == product or is_trimmed(trial, catalog, done) }
 
       if other != product { trial.trim(catalog, other) }

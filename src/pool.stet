@@ -80,7 +80,16 @@ fn retest_threshold(method: Method, members: [Member], analyte: Size) -> Level {
   for member in members { strictest = min(strictest, member.rule.limits[analyte]) }
 
   with_margin = (strictest * (100 - method.margin_percent)).div(100, :down)
-  min(with_margin, strictest - 0.0001).div(members.size, :down)
+  threshold = min(with_margin, strictest - 0.0001).div(members.size, :down)
+
+  // It's enough to catch the strictest member, and no higher threshold would.
+  prove every member in members {
+    member.rule.limits.get(analyte) is some(limit) and limit >= strictest
+  }
+
+  prove catches(method, threshold.units, members.size, strictest)
+  prove not catches(method, threshold.units + 1, members.size, strictest)
+  threshold
 }
 
 // Rounding the portions down can leave a pool lighter than a full sample, which puts less of the

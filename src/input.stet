@@ -21,6 +21,11 @@ pub type Name = Text where not key(it).is_empty(), "can't be blank"
 // Names match whatever their case, however their accents and spaces were typed, and whatever
 // invisible characters were pasted in with them.
 pub fn key(name: Str) -> Text {
+  // Every row of a long history has words such as Pb, which need none of Unicode's tables.
+  if name.bytes.all(byte => byte is '!'..='~') { name.lower_ascii() } else { unicode_key(name) }
+}
+
+fn unicode_key(name: Str) -> Text {
   visible = unicode.split_where(name, unicode.is_default_ignorable).join("")
   unicode.name_key(unicode.words(visible).join(" "))
 }

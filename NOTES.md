@@ -9,6 +9,8 @@ The spec is a short brief. These are the choices that the lab should confirm.
 - **What is a likely failure?** Assumed: a material with any past result at or above a share of its
   limit, which the lab sets for each test. Results don't expire, and they count only for their own
   test. A material with no past results may be pooled.
+- **Is a past result such as `<500` clean, if the limit is 90?** Assumed so: anything after a `<`
+  counts as nothing found, though such a result doesn't show that the material passed.
 - **How much is kept for retests?** Assumed: one full sample of each member of each pool, so that
   every pool could be retested at once. Nothing is kept for a material that is tested alone.
 - **Fewer tests, or fewer toys?** Assumed: fewer tests. A scarce paint is pooled even when its
@@ -23,12 +25,14 @@ The spec is a short brief. These are the choices that the lab should confirm.
 5. Every member of a pool has enough kept back to be retested alone.
 6. The milligrams taken, reserves included, never exceed what the requested toys provide.
 7. Input that is incomplete or contradicts itself gives no plan.
+8. A pool isn't made if its members' highest past results for any analyte would add up to a retest.
+9. A retest reading is the highest that keeps rule 3 and the lab's margin.
+10. No requested toy could be left out.
 
 ## Other rules
-- A pool isn't made if its members' highest past results would add up to a retest.
 - A past result such as `ND` or `<5` counts as nothing found, whatever number follows the `<`.
 - In a name, any run of spaces counts as one space, and invisible characters are ignored. Accents
-  count, but not whether they were typed as one character or two.
+  count, but not whether they were typed as one character or two. So `hòa` and `hoà` differ.
 - Past results for materials outside the job are allowed, so a misspelled name there isn't caught.
   The weighing sheets mark each material that has no past results for the test.
 - Portions are rounded down to 0.1 mg. If that leaves a pool lighter than a full sample, its detection

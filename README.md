@@ -52,26 +52,52 @@ least the detection limit. A fifth member would bring cadmium's to 12 ppm, where
 needs 14. One full sample of each member is kept back for its retest.
 
 ## What's proved
-For any tests and job, once they've been read, a plan has these properties:
+For any tables that the program accepts, a plan has these properties.
+
+Coverage and safety:
 - Every material is in exactly one sample for each test that its kind requires, and in none for
   other tests.
-- A pool holds kinds of just one group, within the lab's limits on members and portions.
+- A pool holds kinds of just one group, within the lab's limits on members and portions. Its portions
+  are an equal share of one sample, rounded down to 0.1 mg.
+- Every material, pooled or alone, has a limit for each analyte of the test, and the instrument can
+  detect that limit in a full sample.
 - Whatever a pool's members really contain, if one is at or over a limit, then the pool holds enough
   of that analyte to detect, and its true level is above the retest reading. The margin is kept too.
-- A material with a past result at or above `alone_percent` of its limit is never pooled in that test.
 - A material on its own gets a full sample and is judged by its own limits. Each member of a pool has
   a full sample in reserve.
+
+Past results:
+- If any row that was read from history.csv has a result at or above `alone_percent` of its
+  material's limit, that material isn't pooled in that test.
+- The highest of those rows is the one that counts, in whatever order they come. A row for an unknown
+  test or analyte gives no plan.
+- For every analyte, the highest past results of a pool's members don't add up to a retest.
+
+Masses and waste:
 - What is collected of a material equals its portions plus its reserves, and what is taken from a
   product never exceeds what the requested toys yield.
+- No requested toy is spare. With one fewer of any product, all the toys together would hold too
+  little of some material.
+- No retest reading is needlessly low. One that was 0.0001 ppm higher would lose the margin or miss a
+  member at its limit.
 
-The claims are in src/plan.stet and src/pool.stet. They cover the plans that are made, and don't say
-that a run never stops on an internal error.
+### Where the proofs stop
+- They begin with the values that were read, and end with the plan before it's printed. They don't
+  say that those values are the ones in the files, or that every row was read.
+- They take it as given which spellings are the same name.
+- They cover the plans that are made. They don't say that good tables are accepted, or that a run
+  never stops on an internal error. Overflow is checked as the program runs, and stops it with no plan.
+
+The main claims are in src/plan.stet, src/pool.stet, src/lab_files.stet and src/main.stet.
 
 ## What's only tested
-- Reading the tables, including matching names and finding the highest past result, and printing the
-  sheets. test/audit.py checks the printed sheets of random jobs against the rules above.
+- Reading the tables' rows and numbers, including `ND` and `<5`, which spellings match, and refusing
+  the other mistakes that NOTES.md lists.
+- Printing. test/audit.py runs the program on random jobs, with repeated past results and retyped
+  names. It checks every number, remark and heading of the sheets against the input tables.
 - That tests are saved. Without past results, the number of samples matched the fewest possible on
   small generated cases. With them, it may not be the fewest.
-- That no requested toy could be left out. The total matched the fewest possible on 200 small jobs,
-  but on others a better mix of products may exist.
-- Speed. 3,000 materials in 500 products take about a second, and 10,000 in 2,000 about twelve.
+- That the total of toys is small. It matched the fewest possible on 200 small jobs, but on others a
+  better mix of products may exist.
+- Speed, which was measured by hand. 3,000 materials in 500 products take about a second, and 10,000
+  in 2,000 about ten.

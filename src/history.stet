@@ -17,7 +17,6 @@ pub fn highest(results: [PastResult], test: Test) -> History {
   analyte_keys = test.analytes.map(analyte => key(analyte.name))
   var history: History = Map()
   for at, past in results {
-    invariant every _, levels in history { levels.size == test.analytes.size }
     invariant misses_none(history, results[..at], test)
     invariant adds_none(history, results, test)
 

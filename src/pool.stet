@@ -82,12 +82,15 @@ fn retest_threshold(method: Method, members: [Member], analyte: Size) -> Level {
   with_margin = (strictest * (100 - method.margin_percent)).div(100, :down)
   threshold = min(with_margin, strictest - 0.0001).div(members.size, :down)
 
-  // It's enough to catch the strictest member, and no higher threshold would.
+  // It's enough to catch the strictest member.
   prove every member in members {
     member.rule.limits.get(analyte) is some(limit) and limit >= strictest
   }
 
+  // The threshold does.
   prove catches(method, threshold.units, members.size, strictest)
+
+  // A higher one wouldn't.
   prove not catches(method, threshold.units + 1, members.size, strictest)
   threshold
 }

@@ -6,6 +6,14 @@ const example: [(Str, [u8])] = embed "../example/"
 
 fn with_example(scene: fn()) { scenarios.run(main, autostart: false, files: example, scene) }
 
+fn example_table(path: Str) -> Text {
+  (_, bytes) = example.first_where(file => file.0 == path) else panic("the example has {path}")
+  bytes.utf8() else panic("the example is UTF-8")
+}
+
+const may_be_thousands =
+  "may have a thousands mark, so write it with none, and with at most 1 decimal place"
+
 fn refused(message: Str) -> CommandResult {
   CommandResult { exit_code: 1, stderr: "toypool: {message}\n" }
 }
@@ -66,5 +74,17 @@ test "the command line" with scenarios {
   with_example(() => {
     expect run_command("lab").exit_code == 2
     expect run_command("--help").stdout.starts_with("usage: toypool LAB JOB")
+  })
+}
+
+test "a sample of 1.000 mg, which is a gram in Vietnam, isn't weighed as one milligram"
+    with scenarios {
+  with_example(() => {
+    write_file(
+      "lab/tests.csv",
+      example_table("lab/tests.csv").replace("Metals,100", "Metals,1.000"),
+    )
+    expect run_command("lab job.csv")
+      == refused("lab/tests.csv, line 2: sample_mg {may_be_thousands}")
   })
 }

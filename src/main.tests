@@ -88,3 +88,58 @@ test "a sample of 1.000 mg, which is a gram in Vietnam, isn't weighed as one mil
       == refused("lab/tests.csv, line 2: sample_mg {may_be_thousands}")
   })
 }
+
+// The example's sheets, or its refusal, with some of its tables replaced.
+fn outcome_with(replaced: [(Text, Text)]) -> Text {
+  var texts = Map.of(example, file => (Text(file.0), example_table(file.0)))
+  for (path, text) in replaced { texts[path] = text }
+  files = lab_files.Files {
+    tests: file_in(texts, "lab/tests.csv"),
+    analytes: file_in(texts, "lab/analytes.csv"),
+    kinds: file_in(texts, "lab/kinds.csv"),
+    limits: file_in(texts, "lab/limits.csv"),
+    history: file_in(texts, "lab/history.csv"),
+  }
+
+  sheets_for(files, file_in(texts, "job.csv")) catch problem { "refused: {problem}" }
+}
+
+fn file_in(texts: Map<Text, Text>, name: Str) -> File {
+  File { name, text: texts.get(name) else panic("the example has {name}") }
+}
+
+// Puts a mass in the first row of one of the example's tables, and saves that with the separator.
+fn with_mass(path: Str, column: Str, mass: Str, separator: Str) -> Text {
+  var rows = example_table(path).lines().map(line => line.split(',').map(cell => Text(cell)))
+  if separator == ";" {
+    rows = rows.map(row => row.map(cell => cell.replace(".", ",")))
+  }
+
+  at = rows[0].find(column) else panic("{path} has {column}")
+  rows[1][at] = "\"{mass}\""
+  outcome_with([(path, rows.map(row => row.join(separator)).join("\n"))])
+}
+
+type Hundreds = Int where 10 <= it <= 20_000
+
+test "a mass is read at its true size or refused, however it's written" (hundreds: Hundreds) {
+  (path, column) = each(
+    ("lab/tests.csv", "sample_mg"),
+    ("lab/tests.csv", "min_portion_mg"),
+    ("job.csv", "mg_per_toy"),
+  )
+  separator = each(",", ";", "\t")
+  mg = hundreds * 100
+  plain = with_mass(path, column, "{mg}", separator)
+  expect plain.starts_with("== Pooling plan ==")
+
+  for zeros in ["0", "00"] {
+    mark = if separator == ";" { "," } else { "." }
+    expect with_mass(path, column, "{mg}{mark}{zeros}", separator) == plain
+  }
+
+  for mark in [".", ",", " "] {
+    marked = with_mass(path, column, " {mg.with_commas().replace(",", mark)} ", separator)
+    expect marked == plain or marked.starts_with("refused: {path}, line 2: {column} ")
+  }
+}

@@ -42,6 +42,8 @@ The spec is a short brief. These are the choices that the lab should confirm.
 - A repeated row is refused, except in history.csv. So is a material with two kinds, a test with no
   analytes or kinds, and a job with no materials.
 - A mass is from 0.1 mg to a tonne, and a concentration is at most 1,000,000 ppm.
+- A mass may end in zeros, as in `2.50`. But one with three digits after its point or comma is
+  refused, since `1.000` may mean a thousand.
 - `mg_per_toy` is what can really be recovered. Nothing is added for losses in scraping.
 - The toys are chosen for a small total, with every product's toys counting the same. One material
   may be collected from several products.

@@ -31,7 +31,12 @@ fn unicode_key(name: Str) -> Text {
 }
 
 // Goes through the rows of a File.
-pub type Rows { file: read File, reader: csv.Reader, decimal_mark: csv.DecimalMark }
+pub type Rows {
+  file: read File,
+  reader: csv.Reader,
+  decimal_mark: csv.DecimalMark,
+  mass_columns: List<Text>,
+}
 
 // Fails unless the header has a column for each field of T. Other columns are ignored.
 pub fn rows<T: Csv>(file: File) -> Rows {
@@ -42,8 +47,14 @@ pub fn rows<T: Csv>(file: File) -> Rows {
     if not reader.names.has(column) { fail file.problem("the header has no column {column}") }
   }
 
-  // A spreadsheet set to Vietnamese writes 1,5 and separates its cells with semicolons.
-  Rows { file, reader, decimal_mark: if separator == ';' { :comma } else { :point } }
+  Rows {
+    file,
+    reader,
+    // A spreadsheet set to Vietnamese writes 1,5 and separates its cells with semicolons.
+    decimal_mark: if separator == ';' { :comma } else { :point },
+    // Each column's name has its unit.
+    mass_columns: csv.column_names<T>().filter(column => column.split('_').has("mg")),
+  }
 }
 
 fn malformed(file: File, error: csv.ParseError) -> Problem {
@@ -60,9 +71,23 @@ pub fn Rows.next(edit self) -> Bool {
 }
 
 pub fn Rows.read<T: Csv + Owned>(self) -> T {
-  @reader.decode<T>(csv.RecordOptions { trim_cells: true, decimal_mark: @decimal_mark }) catch e {
-    fail @problem("{e.column} {e.message}")
+  options = csv.RecordOptions { trim_cells: true, decimal_mark: @decimal_mark }
+  row = @reader.decode<T>(options) catch e { fail @problem("{e.column} {e.message}") }
+  for column in @mass_columns {
+    if @reader.get(column) is some(cell) and may_be_thousands(cell.trim()) {
+      fail @problem(
+        "{column} may have a thousands mark, so write it with none, and with at most 1 decimal place"
+      )
+    }
   }
+
+  row
+}
+
+// Decoding ignores trailing zeros, so it would take a gram that's written 1.000 for one milligram.
+fn may_be_thousands(number: Str) -> Bool {
+  groups = number.split_in(ascii_set(".,")).list()
+  groups.size > 1 and groups[1].size == 3
 }
 
 // Where a row is.

@@ -143,3 +143,14 @@ test "a mass is read at its true size or refused, however it's written" (hundred
     expect marked == plain or marked.starts_with("refused: {path}, line 2: {column} ")
   }
 }
+
+test "ditto marks in a column of notes don't drop a material from the plan" {
+  job = """
+    product,material,kind,mg_per_toy,note
+    Xe,Đỏ,paint,120,new supplier
+    Xe,Vàng,paint,45,"
+    Xe,Cam,paint,60,"
+    """
+  expect outcome_with([("job.csv", job)])
+    == "refused: job.csv, line 3: a cell in quotes seems to run on into a later row"
+}

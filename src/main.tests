@@ -89,10 +89,10 @@ test "a sample of 1.000 mg, which is a gram in Vietnam, isn't weighed as one mil
   })
 }
 
-// The example's sheets, or its refusal, with some of its tables replaced.
-fn outcome_with(replaced: [(Text, Text)]) -> Text {
+// The example's sheets, or its refusal, with one of its tables replaced.
+fn outcome_with(path: Str, text: Str) -> Text {
   var texts = Map.of(example, file => (Text(file.0), example_table(file.0)))
-  for (path, text) in replaced { texts[path] = text }
+  texts[path] = text
   files = lab_files.Files {
     tests: file_in(texts, "lab/tests.csv"),
     analytes: file_in(texts, "lab/analytes.csv"),
@@ -108,16 +108,22 @@ fn file_in(texts: Map<Text, Text>, name: Str) -> File {
   File { name, text: texts.get(name) else panic("the example has {name}") }
 }
 
-// Puts a mass in the first row of one of the example's tables, and saves that with the separator.
-fn with_mass(path: Str, column: Str, mass: Str, separator: Str) -> Text {
-  var rows = example_table(path).lines().map(line => line.split(',').map(cell => Text(cell)))
-  if separator == ";" {
-    rows = rows.map(row => row.map(cell => cell.replace(".", ",")))
-  }
+// The cells of one of the example's tables, with the decimal mark that goes with the separator.
+fn example_rows(path: Str, separator: Str) -> List<List<Text>> {
+  mark = if separator == ";" { "," } else { "." }
+  example_table(path).lines().map(line => line.split(',').map(cell => cell.replace(".", mark)))
+}
 
+fn outcome_with_rows(path: Str, rows: [List<Text>], separator: Str) -> Text {
+  outcome_with(path, rows.map(row => row.join(separator)).join("\n"))
+}
+
+// Puts a mass in the first row of one of the example's tables.
+fn with_mass(path: Str, column: Str, mass: Str, separator: Str) -> Text {
+  var rows = example_rows(path, separator)
   at = rows[0].find(column) else panic("{path} has {column}")
   rows[1][at] = "\"{mass}\""
-  outcome_with([(path, rows.map(row => row.join(separator)).join("\n"))])
+  outcome_with_rows(path, rows, separator)
 }
 
 type Hundreds = Int where 10 <= it <= 20_000
@@ -151,6 +157,42 @@ test "ditto marks in a column of notes don't drop a material from the plan" {
     Xe,Vàng,paint,45,"
     Xe,Cam,paint,60,"
     """
-  expect outcome_with([("job.csv", job)])
+  expect outcome_with("job.csv", job)
     == "refused: job.csv, line 3: a cell in quotes seems to run on into a later row"
+}
+
+fn each_table() -> Str {
+  each(
+    "job.csv",
+    "lab/tests.csv",
+    "lab/analytes.csv",
+    "lab/kinds.csv",
+    "lab/limits.csv",
+    "lab/history.csv",
+  )
+}
+
+test "no row of any table is lost between two stray quotes" {
+  (path, separator) = (each_table(), each(",", ";"))
+  rows = example_rows(path, separator).map(row => row + ["note"])
+  first = each(0..2)
+  for last in first + 1..min(rows.size, 5) {
+    for opens in 0..rows[0].size {
+      for closes in 0..rows[0].size {
+        var stray = copy rows
+        stray[first][opens] = "\"{rows[first][opens]}"
+        stray[last][closes] = "{rows[last][closes]}\""
+        expect outcome_with_rows(path, stray, separator).starts_with("refused: {path}")
+      }
+    }
+  }
+}
+
+test "a note in quotes changes nothing, even with several lines" {
+  (path, separator) = (each_table(), each(",", ";"))
+  note = each("\"\"", "lot 7\r\ndried, ground; sieved\n")
+  var rows = example_rows(path, separator)
+  at = each(0, 2, rows[0].size)
+  for edit row in rows { row.insert(at, "\"{note}\"") }
+  expect outcome_with_rows(path, rows, separator) == example_plan
 }

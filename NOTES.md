@@ -41,6 +41,8 @@ The spec is a short brief. These are the choices that the lab should confirm.
 - A limit below its detection limit is refused, and so is a job's kind that no test is required of.
 - A repeated row is refused, except in history.csv. So is a material with two kinds, a test with no
   analytes or kinds, and a job with no materials.
+- A cell in quotes may have several lines. But it's refused if its first line has enough separators
+  to finish its row, and its last has enough to start another, since two stray quotes look like that.
 - A mass is from 0.1 mg to a tonne, and a concentration is at most 1,000,000 ppm.
 - A mass may end in zeros, as in `2.50`. But one with three digits after its point or comma is
   refused, since `1.000` may mean a thousand.

@@ -34,6 +34,7 @@ fn unicode_key(name: Str) -> Text {
 pub type Rows {
   file: read File,
   reader: csv.Reader,
+  separator: csv.Separator,
   decimal_mark: csv.DecimalMark,
   mass_columns: List<Text>,
 }
@@ -42,6 +43,7 @@ pub type Rows {
 pub fn rows<T: Csv>(file: File) -> Rows {
   separator = csv.guess_separator(file.text)
   var reader = csv.named_reader(file.text, separator) catch e { fail malformed(file, e) }
+  check_quotes(Place { file, line: reader.line }, reader.names, separator)
   reader.rename_columns(name => key(name)) catch e { fail malformed(file, e) }
   for column in csv.column_names<T>() {
     if not reader.names.has(column) { fail file.problem("the header has no column {column}") }
@@ -50,6 +52,7 @@ pub fn rows<T: Csv>(file: File) -> Rows {
   Rows {
     file,
     reader,
+    separator,
     // A spreadsheet set to Vietnamese writes 1,5 and separates its cells with semicolons.
     decimal_mark: if separator == ';' { :comma } else { :point },
     // Each column's name has its unit.
@@ -61,9 +64,23 @@ fn malformed(file: File, error: csv.ParseError) -> Problem {
   Problem { file: file.name, line: error.line, message: "{error.kind.message()}" }
 }
 
+// Two stray quotes in one column, such as ditto marks, make valid CSV in which all that's between
+// them is one cell. Its first line then has the rest of one row, and its last the start of another.
+fn check_quotes(row: Place, cells: [Text], separator: csv.Separator) {
+  for at, cell in cells {
+    (_, some(last_line)) = cell.cut_last('\n') else continue
+    (first_line, _) = cell.cut('\n')
+    if first_line.split(separator).count() >= cells.size - at
+        and last_line.split(separator).count() > at {
+      fail row.problem("a cell in quotes seems to run on into a later row")
+    }
+  }
+}
+
 // Moves to the next row that isn't blank, or returns false at the end.
 pub fn Rows.next(edit self) -> Bool {
   while (@reader.next() catch e { fail malformed(@file, e) }) {
+    check_quotes(@place(), @reader.row, @separator)
     if not @reader.row.all(cell => cell.is_blank()) { return true }
   }
 

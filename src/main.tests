@@ -196,3 +196,15 @@ test "a note in quotes changes nothing, even with several lines" {
   for edit row in rows { row.insert(at, "\"{note}\"") }
   expect outcome_with_rows(path, rows, separator) == example_plan
 }
+
+test "a past failure of thuỷ tinh counts for thủy tinh" with scenarios {
+  with_example(() => {
+    write_file("job.csv", "product,material,kind,mg_per_toy\nXe,Đỏ,ink,50\nXe,Thủy tinh,ink,50\n")
+    write_file(
+      "lab/history.csv",
+      "material,test,analyte,result_ppm\nThủy tinh,Metals,Pb,ND\nThuỷ tinh,Metals,Pb,900\n",
+    )
+    sheets = run_command("lab job.csv").stdout
+    expect sheets.contains("likely failure") and not sheets.contains("pool of")
+  })
+}

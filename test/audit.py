@@ -15,8 +15,9 @@ from collections import Counter, defaultdict, namedtuple
 from decimal import Decimal
 from fractions import Fraction
 
-KINDS = ["Sơn", "mực in", "PVC", "ABS", "kim loại"]
+KINDS = ["Sơn", "mực in", "PVC", "ABS", "thủy tinh"]
 NOTHING_FOUND = ["ND", "nd", "<5", "< 9999", "<LOQ"]
+OTHER_SPELLINGS = [("ủy", "uỷ"), ("òa", "oà"), ("đ", "\u00f0"), ("-", "\u2013")]
 MG_STEP, PPM_STEP = Fraction(1, 10), Fraction(1, 10_000)
 BLANK = "_" * 10
 
@@ -76,6 +77,9 @@ def restyled(rng, name):
 
 def retyped(rng, name):
     """The same name as someone else might type it, or paste it."""
+    for usual, other in OTHER_SPELLINGS:
+        if rng.random() < 0.3:
+            name = unicodedata.normalize("NFC", name).lower().replace(usual, other)
     space = rng.choice([" ", " ", "  ", "\u00a0", " \u200b"])
     return rng.choice(["", " "]) + restyled(rng, name).replace(" ", space) + rng.choice(["", space])
 
@@ -304,7 +308,7 @@ def audit(tests, kind_of, per_toy, text):
 def run(seed, materials, products, test_count, analytes):
     """Audits one random job, and returns its sheets and the seconds that it took."""
     rng = random.Random(seed)
-    kind_of = {restyled(rng, f"Màu đỏ {n}"): rng.choice(KINDS) for n in range(materials)}
+    kind_of = {restyled(rng, f"Màu đỏ hòa-{n}"): rng.choice(KINDS) for n in range(materials)}
     per_toy = {
         (f"Xe đua {product}", material): Fraction(rng.randint(5, 3000), 10)
         for material in kind_of

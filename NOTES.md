@@ -32,7 +32,9 @@ The spec is a short brief. These are the choices that the lab should confirm.
 ## Other rules
 - A past result such as `ND` or `<5` counts as nothing found, whatever number follows the `<`.
 - In a name, any run of spaces counts as one space, and invisible characters are ignored. Accents
-  count, but not whether they were typed as one character or two. So `hòa` and `hoà` differ.
+  count, but not whether they were typed as one character or two, or which vowel of oa, oe or uy has
+  the tone. So `hòa` and `hoà` are one name. Letters that look like `Đ` count as it, long dashes as
+  `-`, and curly quotes as straight ones.
 - Past results for materials outside the job are allowed, so a misspelled name there isn't caught.
   The weighing sheets mark each material that has no past results for the test.
 - Portions are rounded down to 0.1 mg. If that leaves a pool lighter than a full sample, its detection

@@ -19,7 +19,7 @@ pub fn File.problem(self, message: Str) -> Problem { Problem { file: @name, line
 pub type Name = Text where not key(it).is_empty(), "can't be blank"
 
 // Names match whatever their case, however their accents and spaces were typed, and whatever
-// invisible characters were pasted in with them.
+// invisible or look-alike characters were pasted in with them.
 pub fn key(name: Str) -> Text {
   // Every row of a long history has words such as Pb, which need none of Unicode's tables.
   if name.bytes.all(byte => byte is '!'..='~') { name.lower_ascii() } else { unicode_key(name) }
@@ -27,8 +27,45 @@ pub fn key(name: Str) -> Text {
 
 fn unicode_key(name: Str) -> Text {
   visible = unicode.split_where(name, unicode.is_default_ignorable).join("")
-  unicode.name_key(unicode.words(visible).join(" "))
+  var spelled = unicode.name_key(unicode.words(visible).join(" "))
+  for (other, usual) in same_spellings {
+    if spelled.contains(other) { spelled = spelled.replace(other, usual) }
+  }
+
+  spelled
 }
+
+const same_spellings: [(Str, Str)] = [
+  // A Vietnamese keyboard puts these tones on either vowel, depending on a setting.
+  ("oà", "òa"),
+  ("oá", "óa"),
+  ("oả", "ỏa"),
+  ("oã", "õa"),
+  ("oạ", "ọa"),
+  ("oè", "òe"),
+  ("oé", "óe"),
+  ("oẻ", "ỏe"),
+  ("oẽ", "õe"),
+  ("oẹ", "ọe"),
+  ("uỳ", "ùy"),
+  ("uý", "úy"),
+  ("uỷ", "ủy"),
+  ("uỹ", "ũy"),
+  ("uỵ", "ụy"),
+  // The capitals of these two letters look just like Đ.
+  ("\u{f0}", "đ"),
+  ("\u{256}", "đ"),
+  // A word processor puts in these dashes and quotes.
+  ("\u{2010}", "-"),
+  ("\u{2011}", "-"),
+  ("\u{2013}", "-"),
+  ("\u{2014}", "-"),
+  ("\u{2212}", "-"),
+  ("\u{2018}", "'"),
+  ("\u{2019}", "'"),
+  ("\u{201c}", "\""),
+  ("\u{201d}", "\""),
+]
 
 // Goes through the rows of a File.
 pub type Rows {

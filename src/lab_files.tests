@@ -136,6 +136,11 @@ test "a result below detection counts as nothing found, and doesn't erase an ear
   expect tests[0].history.get("red") == [60, 0]
 }
 
+test "a failed repeat isn't hidden by the <5 before it" {
+  expect refusal(lab_with(history: "Red,Metals,Pb,<5 / 140"))
+    == "history.csv, line 2: result_ppm must have just one number or word after its <"
+}
+
 test "a past result that can't be used is refused, and not skipped" {
   expect refusal(lab_with(history: "Red,Metals,Pb,{each("FAIL", ">1000", "", "-1")}"))
     .starts_with("history.csv, line 2: result_ppm ")

@@ -129,7 +129,7 @@ test "a past result is found however the spaces in its names were typed" {
 }
 
 test "a result below detection counts as nothing found, and doesn't erase an earlier one" {
-  reported = each("ND", "nd", "<5", " < LOQ")
+  reported = each("ND", "nd", "<5", " < LOQ", "<0.005", "\"< 2,5\"", "<\u{a0}5")
   tests = read(
     lab_with(history: "Red,Metals,Pb,60\nRed,Metals,Pb,{reported}\nRed,Metals,Cd,{reported}\n")
   )
@@ -139,6 +139,14 @@ test "a result below detection counts as nothing found, and doesn't erase an ear
 test "a failed repeat isn't hidden by the <5 before it" {
   expect refusal(lab_with(history: "Red,Metals,Pb,<5 / 140"))
     == "history.csv, line 2: result_ppm must have just one number or word after its <"
+}
+
+test "a measured result is never lost, whatever else is in its cell" (found: Limit) {
+  clean = each("ND", "<5", "< 0.5", "<0,5", "<LOQ")
+  between = each(" ", "/", " / ", "; ", ", ", "\n", " - ", " then ")
+  cell = each("{clean}{between}{found}", "{found}{between}{clean}", "{clean} ({found})")
+  expect refusal(lab_with(history: "Red,Metals,Pb,\"{cell}\""))
+    .starts_with("history.csv, line 2: result_ppm ")
 }
 
 test "a past result that can't be used is refused, and not skipped" {

@@ -30,7 +30,8 @@ The spec is a short brief. These are the choices that the lab should confirm.
 10. No requested toy could be left out.
 
 ## Other rules
-- A past result such as `ND` or `<5` counts as nothing found, whatever number follows the `<`.
+- A past result of `ND`, or of `<` and then one number or word, counts as nothing found. With more
+  than that, as in `<5 / 140` or `<5 ppm`, it's refused.
 - In a name, any run of spaces counts as one space, and invisible characters are ignored. Accents
   count, but not whether they were typed as one character or two, or which vowel of oa, oe or uy has
   the tone. So `hòa` and `hoà` are one name. Letters that look like `Đ` count as it, long dashes as

@@ -1,6 +1,7 @@
 // Reads the lab's standing tables, and checks that they agree with each other.
 
 import csv { Csv }
+import unicode
 import ./history { PastResult }
 import ./input { File, Name, Place, key }
 import ./lab { Analyte, KindRule, Level, Limit, Margin, Mass, Method, Percent, PoolSize, Test }
@@ -217,7 +218,7 @@ pub fn past_results(file: File) -> List<PastResult> {
   var results = List<PastResult>(), rows = input.rows<HistoryRow>(file)
   while rows.next() {
     row = rows.read<HistoryRow>()
-    found: Level = if is_nothing_found(row.result_ppm) {
+    found: Level = if is_nothing_found(rows.place(), row.result_ppm) {
       0
     } else {
       rows.read<MeasuredRow>().result_ppm
@@ -236,8 +237,16 @@ pub fn past_results(file: File) -> List<PastResult> {
 }
 
 // Labs report a result below the detection limit as ND, or in a form such as <5 or <LOQ.
-fn is_nothing_found(reported: Str) -> Bool {
-  reported.equals_no_case_ascii("ND") or reported.starts_with("<")
+// Anything more after the < could be a second result, as in "<5 / 140".
+fn is_nothing_found(row: Place, reported: Str) -> Bool {
+  after = reported.strip_prefix("<") else return reported.equals_no_case_ascii("ND")
+  bound = unicode.trim(after)
+  is_word = not bound.is_empty() and bound.bytes.all(byte => byte.is_letter())
+  if not is_word and bound.replace(",", ".").to_float() is none {
+    fail row.problem("result_ppm must have just one number or word after its <")
+  }
+
+  true
 }
 
 fn find_test(row: Place, tests: [Test], name: Str) -> Size {

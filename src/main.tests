@@ -208,3 +208,11 @@ test "a past failure of thuỷ tinh counts for thủy tinh" with scenarios {
     expect sheets.contains("likely failure") and not sheets.contains("pool of")
   })
 }
+
+test "commas in the heading of a note don't hide the semicolons between the columns" {
+  history = """
+    material;test;analyte;result_ppm;ghi chú (ngày, lô, người, máy, mẻ, ca)
+    Sơn cam;Metals;Pb;900,5;
+    """
+  expect outcome_with("lab/history.csv", history).contains("likely failure")
+}

@@ -216,3 +216,13 @@ test "commas in the heading of a note don't hide the semicolons between the colu
     """
   expect outcome_with("lab/history.csv", history).contains("likely failure")
 }
+
+test "another column changes nothing, whichever separators are in its cells" {
+  (path, separator) = (each_table(), each(",", ";", "\t", "|"))
+  note = "a{each(",", ";", "\t", "|")}".repeat(each(1, 12))
+  cell: Text = if note.contains(separator) or each(true, false) { "\"{note}\"" } else { note }
+  var rows = example_rows(path, separator)
+  at = each(0, 2, rows[0].size)
+  for edit row in rows { row.insert(at, cell) }
+  expect outcome_with_rows(path, rows, separator) == example_plan
+}

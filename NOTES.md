@@ -9,8 +9,21 @@ The spec is a short brief. These are the choices that the lab should confirm.
 - **What is a likely failure?** Assumed: a material with any past result at or above a share of its
   limit, which the lab sets for each test. Results don't expire, and they count only for their own
   test. A material with no past results may be pooled.
-- **Is a past result such as `<500` clean, if the limit is 90?** Assumed so: anything after a `<`
-  counts as nothing found, though such a result doesn't show that the material passed.
+- **Should a failure in one test count in another that measures the same analyte?** Assumed not,
+  since two methods may give different results. So a paint that failed for Pb in a Metals test is
+  still pooled in a Lead test, where its sheet says "no past results".
+- **Is a past result such as `<500` clean, if the limit is 90?** Assumed so: the material may be
+  pooled and its sheet has no remark, though such a result doesn't show that it passed. It could be
+  tested alone instead, or marked as having no past results.
+- **Should a name in history.csv that isn't in the job be reported?** Assumed not, since most are
+  from other jobs. So a failure under `Son do` is missed for `Sơn đỏ`, which is then pooled. If it
+  also has a clean result under its right name, its sheet has no remark. A list of all the lab's
+  materials would let such rows be refused.
+- **Could a concentration be typed with a thousands mark?** Assumed not, since instruments report
+  three decimals. So `1.200` between commas, or `1,200` between semicolons, is 1.2 ppm, and a past
+  failure of 1200 that's typed so is missed. Refusing those would refuse a real `1.200` too.
+- **Would anyone write `-` or `none` for a kind that's never pooled?** Assumed not: only a blank
+  group means that. Any other text names a group, so all the kinds that have it are pooled together.
 - **How much is kept for retests?** Assumed: one full sample of each member of each pool, so that
   every pool could be retested at once. Nothing is kept for a material that is tested alone.
 - **Fewer tests, or fewer toys?** Assumed: fewer tests. A scarce paint is pooled even when its
@@ -36,8 +49,7 @@ The spec is a short brief. These are the choices that the lab should confirm.
   count, but not whether they were typed as one character or two, or which vowel of oa, oe or uy has
   the tone. So `hòa` and `hoà` are one name. Letters that look like `Đ` count as it, long dashes as
   `-`, and curly quotes as straight ones.
-- Past results for materials outside the job are allowed, so a misspelled name there isn't caught.
-  The weighing sheets mark each material that has no past results for the test.
+- The weighing sheets mark each material that has no past results for the test.
 - Portions are rounded down to 0.1 mg. If that leaves a pool lighter than a full sample, its detection
   limit is raised in proportion.
 - Retest readings are rounded down to 0.0001 ppm, and stay below the diluted limit even with no margin.

@@ -40,7 +40,8 @@ example/ to start. Its numbers are only illustrations, and no limit is built in.
 
 Save them as CSV in UTF-8. Cells may be separated by commas, with numbers such as `2.5`, or by
 semicolons, with numbers such as `2,5`. Masses have at most one decimal place, and ppm (mg/kg) at
-most four. Names match whatever their case, and other columns are ignored.
+most four. Don't mark thousands: between commas, `1.200` ppm is read as 1.2. Names match whatever
+their case. Other columns are ignored, but no two may have the same name.
 
 ## How it pools
 The members of a pool give equal portions of one sample. For each analyte,
@@ -96,8 +97,8 @@ The main claims are in src/plan.stet, src/pool.stet, src/lab_files.stet and src/
 - Printing. test/audit.py runs the program on random jobs, with repeated past results and retyped
   names. It checks every number, remark and heading of the sheets against the input tables.
 - That tests are saved. Without past results, the number of samples matched the fewest possible on
-  small generated cases. With them, it may not be the fewest.
-- That the total of toys is small. It matched the fewest possible on 200 small jobs, but on others a
-  better mix of products may exist.
+  small generated cases. With them, it's sometimes more.
+- That the total of toys is small. It matched the fewest possible on 200 small jobs, but on others
+  it's sometimes more.
 - Speed, which was measured by hand. 3,000 materials in 500 products take about a second, and 10,000
   in 2,000 about ten.

@@ -226,3 +226,80 @@ test "another column changes nothing, whichever separators are in its cells" {
   for edit row in rows { row.insert(at, cell) }
   expect outcome_with_rows(path, rows, separator) == example_plan
 }
+
+// The rows of each table, below its header. Unless a test says otherwise, the lab has one test, for
+// lead in paint, and the job has two paints. `materials` has each one's name and kind.
+data Tables {
+  tests: Text = "Lead,100,10,5,20,50",
+  analytes: Text = "Lead,Pb,10",
+  kinds: Text = "Lead,paint,coatings",
+  limits: Text = "Lead,Pb,paint,90",
+  history: Text = "",
+  materials: List<Text> = ["Sơn đỏ,paint", "Sơn vàng,paint"],
+  separator: Text = ",",
+}
+
+fn Tables.file(self, name: Str, header: Str, rows: Str) -> File {
+  File { name, text: "{header}\n{rows}\n".replace(",", @separator) }
+}
+
+// A line for each sample on the weighing sheets, with its members and their remarks, or the
+// refusal.
+fn Tables.samples(self) -> List<Text> {
+  method = "sample_mg,min_portion_mg,max_pool,margin_percent,alone_percent"
+  files = lab_files.Files {
+    tests: @file("tests.csv", "test,{method}", @tests),
+    analytes: @file("analytes.csv", "test,analyte,detection_ppm", @analytes),
+    kinds: @file("kinds.csv", "test,kind,pool_group", @kinds),
+    limits: @file("limits.csv", "test,analyte,kind,limit_ppm", @limits),
+    history: @file("history.csv", "material,test,analyte,result_ppm", @history),
+  }
+
+  job_rows = @materials.map(material => "Xe đua,{material},200").join("\n")
+  sheets = sheets_for(
+    files,
+    @file("job.csv", "product,material,kind,mg_per_toy", job_rows),
+  ) catch problem {
+    return ["{problem}"]
+  }
+
+  sheets.split_text("\n\n").filter(block => block.contains("Weigh mg")).map(block => outline(block))
+}
+
+fn outline(sample: Str) -> Text {
+  member_lines = sample.lines()[2..].split_where(line => line.starts_with("  Analyte ")).list()[0]
+  members = member_lines.map(line => {
+    name = line.trim().cut_text("  ").0
+    remark = (line.cut_last('_').1 else panic("a member has a blank")).trim()
+    if remark.is_empty() { Text(name) } else { "{name} ({remark})" }
+  })
+
+  "{sample.cut_text(" #").0}: {members.join(" + ")}"
+}
+
+test "kinds that are marked -, None, N/A or Không are tested alone" {
+  kinds = ["steel", "zinc", "wood", "glass", "paint"]
+  tables = Tables {
+    kinds: "Lead,steel,-\nLead,zinc,None\nLead,wood,N/A\nLead,glass,Không\nLead,paint,1",
+    limits: kinds.map(kind => "Lead,Pb,{kind},90").join("\n"),
+    materials: [
+      ("Sơn", "paint"),
+      ("Trục", "steel"),
+      ("Khung", "zinc"),
+      ("Gỗ", "wood"),
+      ("Bi", "glass"),
+    ].flat_map(((name, kind)) => [1, 2].map(number => "{name} {number},{kind}")),
+  }
+
+  expect tables.samples() == [
+    "Lead: Sơn 1 (no past results) + Sơn 2 (no past results)",
+    "Lead: Trục 1 (no past results)",
+    "Lead: Trục 2 (no past results)",
+    "Lead: Khung 1 (no past results)",
+    "Lead: Khung 2 (no past results)",
+    "Lead: Gỗ 1 (no past results)",
+    "Lead: Gỗ 2 (no past results)",
+    "Lead: Bi 1 (no past results)",
+    "Lead: Bi 2 (no past results)",
+  ]
+}

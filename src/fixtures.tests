@@ -1,7 +1,7 @@
 // Values that the tests of several modules start from.
 
 import ./job { Job, Material, Source }
-import ./lab { Analyte, KindRule, Level, Limit, Mass, Method, Test }
+import ./lab { Analyte, KindRule, Level, Limit, Mass, Method, PoolGroup, Test }
 import ./pool { Member }
 
 pub const method = Method {
@@ -26,7 +26,7 @@ pub fn paint(
   material: Size,
   limit: Limit = 90,
   past: Level = 0,
-  take group: Text? = "coatings",
+  take group: PoolGroup? = "coatings",
 ) -> Member {
   Member { material, rule: KindRule { group, limits: [limit] }, past: [past] }
 }

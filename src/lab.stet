@@ -1,5 +1,7 @@
 // What the lab knows about each test: its method, its limits and its past results.
 
+import unicode
+
 // The balance reads to 0.1 mg.
 pub type Mg = Decimal(1)
 
@@ -28,9 +30,19 @@ pub data Method {
 // a full sample.
 pub data Analyte { name: Text, detection: Limit }
 
+// The key of a group's name. It's never one of the ways in which a lab says that there is no group.
+pub type PoolGroup = Text where is_group_name(it)
+
+const words_for_no_group: [Str] = ["none", "no", "n/a", "không"]
+
+fn is_group_name(key: Str) -> Bool {
+  key.chars.any(c => unicode.is_letter(c) or unicode.is_digit(c))
+    and not words_for_no_group.has(key)
+}
+
 // What one test asks of one kind of material. Kinds with the same `group` may be pooled, and a kind
 // with none is never pooled. `limits` has an item for each of the test's analytes.
-pub data KindRule { group: Text?, limits: List<Limit> }
+pub data KindRule { group: PoolGroup?, limits: List<Limit> }
 
 // The test is required of exactly the kinds in `kinds`. `history` has each material's highest past
 // result for each analyte.

@@ -1,4 +1,5 @@
 // These tests run the real main on a simulated machine that holds the example.
+import unicode
 import server/scenarios { CommandResult, remove_file, run_command, start_command, write_file }
 
 const example_plan: Str = embed "../example/plan.txt"
@@ -302,4 +303,47 @@ test "kinds that are marked -, None, N/A or Không are tested alone" {
     "Lead: Bi 1 (no past results)",
     "Lead: Bi 2 (no past results)",
   ]
+}
+
+fn is_pooled_in(group: Str) -> Bool {
+  samples = Tables { kinds: "Lead,paint,\"{group}\"" }.samples()
+  expect samples.all(sample => sample.starts_with("Lead: "))
+  samples.size == 1
+}
+
+type Symbol = Int where 0 <= it < symbols.size
+
+const symbols: [Str] = [
+  "-",
+  "–",
+  "—",
+  "_",
+  ".",
+  ",",
+  "/",
+  "?",
+  "*",
+  "(",
+  ")",
+  "×",
+  "∅",
+  "❌",
+  " ",
+  "\u{a0}",
+  "\u{3164}",
+]
+
+test "symbols name a group only with a letter or a digit among them" (drawn: List<Symbol>) {
+  mark = drawn.map(at => symbols[at]).join("")
+  expect not is_pooled_in(mark)
+  expect is_pooled_in("{mark}{each("x", "Đ", "漆", "0", "３")}{mark}")
+}
+
+test "a word for no group keeps a kind alone however it's typed, unless it's part of a name" {
+  word = each("none", "no", "n/a", "không")
+  cased: Text = each(Text(word), unicode.upper(word))
+  space = each("", " ", "\u{a0}", "\u{200b}")
+  typed = "{space}{each(unicode.nfc(cased), unicode.nfd(cased))}{space}"
+  expect not is_pooled_in(typed)
+  expect is_pooled_in("{typed} 1") and is_pooled_in("nhóm {typed}")
 }

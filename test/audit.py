@@ -17,6 +17,7 @@ from fractions import Fraction
 
 KINDS = ["Sơn", "mực in", "PVC", "ABS", "thủy tinh"]
 NOTHING_FOUND = ["ND", "nd", "<5", "< 9999", "<LOQ"]
+NEVER_POOLED = ["", "-", "(?)", "none", "no", "n/a", "không"]
 OTHER_SPELLINGS = [("ủy", "uỷ"), ("òa", "oà"), ("đ", "\u00f0"), ("-", "\u2013")]
 MG_STEP, PPM_STEP = Fraction(1, 10), Fraction(1, 10_000)
 BLANK = "_" * 10
@@ -63,7 +64,7 @@ def random_test(rng, kind_of, analyte_count, kinds):
         margin=rng.choice([0, 20, 35]),
         alone=alone,
         detection=detection,
-        groups={kind: rng.choice(["Nhóm x", "Nhóm x", "Nhóm y", ""]) for kind in kinds},
+        groups={kind: rng.choice(["Nhóm x", "Nhóm x", "Nhóm y", rng.choice(NEVER_POOLED)]) for kind in kinds},
         limits=limits,
         results=results,
         past={key: max(0 if each in NOTHING_FOUND else each for each in found) for key, found in results.items()},
@@ -231,7 +232,7 @@ def audit_sample(test, kind_of, sample):
 
     kinds = [member.kind for member in members]
     groups = {test.groups[kind] for kind in kinds}
-    assert len(groups) == 1 and "" not in groups, "kinds that aren't allowed together"
+    assert len(groups) == 1 and groups.isdisjoint(NEVER_POOLED), "kinds that aren't allowed together"
     total = sum(member.portion for member in members)
     assert len(members) <= test.max_pool and total <= test.sample
     for material, kind, portion, reserve, _ in members:

@@ -22,8 +22,6 @@ The spec is a short brief. These are the choices that the lab should confirm.
 - **Could a concentration be typed with a thousands mark?** Assumed not, since instruments report
   three decimals. So `1.200` between commas, or `1,200` between semicolons, is 1.2 ppm, and a past
   failure of 1200 that's typed so is missed. Refusing those would refuse a real `1.200` too.
-- **Would anyone write `-` or `none` for a kind that's never pooled?** Assumed not: only a blank
-  group means that. Any other text names a group, so all the kinds that have it are pooled together.
 - **How much is kept for retests?** Assumed: one full sample of each member of each pool, so that
   every pool could be retested at once. Nothing is kept for a material that is tested alone.
 - **Fewer tests, or fewer toys?** Assumed: fewer tests. A scarce paint is pooled even when its
@@ -31,7 +29,8 @@ The spec is a short brief. These are the choices that the lab should confirm.
 
 ## Rules that must always hold
 1. Every material is in exactly one sample for each test that its kind requires.
-2. A pool holds only kinds that the lab allows together for that test.
+2. A pool holds only kinds that the lab allows together for that test. A kind that's marked as
+   never pooled is always tested alone.
 3. No failure hides in a pool. If one member is at its limit, and even if the others are clean, the
    instrument can detect it and the reading is above the printed retest reading.
 4. A likely failure is tested on its own.

@@ -33,7 +33,7 @@ example/ to start. Its numbers are only illustrations, and no limit is built in.
 | | margin_percent | How far retest readings are lowered, for error in weighing and measuring (0 to 99) |
 | | alone_percent | A material with a past result at this share of its limit, or more, is tested alone (1 to 100) |
 | analytes.csv | test, analyte, detection_ppm | What the test measures, and the least that it reliably reads in a full sample |
-| kinds.csv | test, kind, pool_group | The test is required of this kind. Kinds in one group may be pooled. With a blank group, the kind never is |
+| kinds.csv | test, kind, pool_group | The test is required of this kind. Kinds in one group may be pooled. With no group, the kind never is |
 | limits.csv | test, analyte, kind, limit_ppm | One row for each analyte and each kind of the test |
 | history.csv | material, test, analyte, result_ppm | A number, `ND`, or a form such as `<5`. The header alone will do |
 | the job | product, material, kind, mg_per_toy | One row for each material of each product |
@@ -42,6 +42,9 @@ Save them as CSV in UTF-8. Cells may be separated by commas, with numbers such a
 semicolons, with numbers such as `2,5`. Masses have at most one decimal place, and ppm (mg/kg) at
 most four. Don't mark thousands: between commas, `1.200` ppm is read as 1.2. Names match whatever
 their case. Other columns are ignored, but no two may have the same name.
+
+A kind has no group if its pool_group is blank, has no letter or digit in it (such as `-`), or is
+`none`, `no`, `n/a` or `không`. Any other text names a group.
 
 ## How it pools
 The members of a pool give equal portions of one sample. For each analyte,

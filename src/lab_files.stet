@@ -109,9 +109,8 @@ fn read_kinds(file: File, edit tests: List<Test>) {
       fail rows.problem("{row.kind} is listed twice for {test.name}")
     }
 
-    group = key(row.pool_group)
     test.kinds[key(row.kind)] = KindRule {
-      group: if group.is_empty() { none } else { group },
+      group: lab.PoolGroup.of(key(row.pool_group)),
       limits: [],
     }
   }

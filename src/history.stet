@@ -1,10 +1,16 @@
 // Finds each material's highest past results, which decide whether it's a likely failure.
 
-import ./input { key }
+import ./input { Spelling, key }
 import ./lab { Level, Test }
 
-// One row of history.csv, with its names as they were typed.
-pub data PastResult { line: Size, material: Text, test: Text, analyte: Text, found: Level }
+// One row of history.csv.
+pub data PastResult {
+  line: Size,
+  material: Spelling,
+  test: Spelling,
+  analyte: Spelling,
+  found: Level,
+}
 
 pub type History = Map<Text, List<Level>>
 
@@ -20,10 +26,10 @@ pub fn highest(results: [PastResult], test: Test) -> History {
     invariant misses_none(history, results[..at], test)
     invariant adds_none(history, results, test)
 
-    if key(past.test) != test_key { continue }
+    if past.test.key != test_key { continue }
     edit levels =
-      history.get_or_insert(key(past.material), List.filled(test.analytes.size, Level(0)))
-    raise(edit levels, analyte_keys, key(past.analyte), past.found)
+      history.get_or_insert(past.material.key, List.filled(test.analytes.size, Level(0)))
+    raise(edit levels, analyte_keys, past.analyte.key, past.found)
   }
 
   history
@@ -49,8 +55,8 @@ pub spec fn is_recorded(results: [PastResult], test: Test) -> Bool {
 
 pub spec fn misses_none(history: History, results: [PastResult], test: Test) -> Bool {
   every past in results {
-    if key(past.test) == key(test.name) {
-      history.get(key(past.material)) is some(levels) and every at, level in levels {
+    if past.test.key == key(test.name) {
+      history.get(past.material.key) is some(levels) and every at, level in levels {
         if measures(past, test, at) { level >= past.found }
       }
     }
@@ -61,11 +67,11 @@ pub spec fn misses_none(history: History, results: [PastResult], test: Test) -> 
 pub spec fn adds_none(history: History, results: [PastResult], test: Test) -> Bool {
   every material, levels in history {
     (any past in results {
-      key(past.material) == material and key(past.test) == key(test.name)
+      past.material.key == material and past.test.key == key(test.name)
     })
       and every at, level in levels {
         level == 0 or any past in results {
-          key(past.material) == material and measures(past, test, at) and past.found == level
+          past.material.key == material and measures(past, test, at) and past.found == level
         }
       }
   }
@@ -79,7 +85,7 @@ pub spec fn counts_in(past: PastResult, tests: [Test]) -> Bool {
 
 // Whether the result is for this test, and for its analyte at this position.
 pub spec fn measures(past: PastResult, test: Test, analyte: Int) -> Bool {
-  key(past.test) == key(test.name)
+  past.test.key == key(test.name)
     and 0 <= analyte < test.analytes.size
-    and key(past.analyte) == key(test.analytes[analyte].name)
+    and past.analyte.key == key(test.analytes[analyte].name)
 }

@@ -7,7 +7,13 @@ fn metals() -> Test {
 }
 
 fn row(material: Str, test: Str, analyte: Str, found: Level) -> PastResult {
-  PastResult { line: 2, material, test, analyte, found }
+  PastResult {
+    line: 2,
+    material: Spelling(material),
+    test: Spelling(test),
+    analyte: Spelling(analyte),
+    found,
+  }
 }
 
 expect highest([], metals()).is_empty()

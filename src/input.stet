@@ -18,6 +18,12 @@ pub fn File.problem(self, message: Str) -> Problem { Problem { file: @name, line
 
 pub type Name = Text where not key(it).is_empty(), "can't be blank"
 
+// A name as it was typed, with its key worked out once.
+pub type Spelling { pub readonly typed: Text, pub readonly key: Text }
+  claim @key == key(@typed)
+
+pub fn Spelling.new(take typed: Text) -> Spelling { Spelling { key: key(typed), typed } }
+
 // Names match whatever their case, however their accents and spaces were typed, and whatever
 // invisible or look-alike characters were pasted in with them.
 pub fn key(name: Str) -> Text {

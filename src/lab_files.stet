@@ -3,7 +3,7 @@
 import csv { Csv }
 import unicode
 import ./history { PastResult }
-import ./input { File, Name, Place, key }
+import ./input { File, Name, Place, Spelling, key }
 import ./lab { Analyte, KindRule, Level, Limit, Margin, Mass, Method, Percent, PoolSize, Test }
 
 pub data Files { tests: File, analytes: File, kinds: File, limits: File, history: File }
@@ -81,7 +81,7 @@ fn read_analytes(file: File, edit tests: List<Test>) {
   var rows = input.rows<AnalyteRow>(file)
   while rows.next() {
     row = rows.read<AnalyteRow>()
-    edit test = tests[find_test(rows.place(), tests, row.test)]
+    edit test = tests[find_test(rows.place(), tests, Spelling(row.test))]
     if test.analytes.any(analyte => key(analyte.name) == key(row.analyte)) {
       fail rows.problem("{row.analyte} is listed twice for {test.name}")
     }
@@ -104,7 +104,7 @@ fn read_kinds(file: File, edit tests: List<Test>) {
   var rows = input.rows<KindRow>(file)
   while rows.next() {
     row = rows.read<KindRow>()
-    edit test = tests[find_test(rows.place(), tests, row.test)]
+    edit test = tests[find_test(rows.place(), tests, Spelling(row.test))]
     if test.kinds.has(key(row.kind)) {
       fail rows.problem("{row.kind} is listed twice for {test.name}")
     }
@@ -133,9 +133,9 @@ fn read_limits(file: File, edit tests: List<Test>) {
     invariant can_detect(tests, limits)
 
     row = rows.read<LimitRow>()
-    test_at = find_test(rows.place(), tests, row.test)
+    test_at = find_test(rows.place(), tests, Spelling(row.test))
     test = tests[test_at]
-    analyte_at = find_analyte(rows.place(), test, row.analyte)
+    analyte_at = find_analyte(rows.place(), test, Spelling(row.analyte))
     if not test.kinds.has(key(row.kind)) {
       fail rows.problem("kinds.csv doesn't require {test.name} of the kind {row.kind}")
     }
@@ -225,9 +225,9 @@ pub fn past_results(file: File) -> List<PastResult> {
 
     results.push(PastResult {
       line: rows.place().line,
-      material: row.material,
-      test: row.test,
-      analyte: row.analyte,
+      material: Spelling(row.material),
+      test: Spelling(row.test),
+      analyte: Spelling(row.analyte),
       found,
     })
   }
@@ -248,14 +248,12 @@ fn is_nothing_found(row: Place, reported: Str) -> Bool {
   true
 }
 
-fn find_test(row: Place, tests: [Test], name: Str) -> Size {
-  wanted = key(name)
-  tests.find_where(test => key(test.name) == wanted)
-    else fail row.problem("tests.csv has no test {name}")
+fn find_test(row: Place, tests: [Test], name: Spelling) -> Size {
+  tests.find_where(test => key(test.name) == name.key)
+    else fail row.problem("tests.csv has no test {name.typed}")
 }
 
-fn find_analyte(row: Place, test: Test, name: Str) -> Size {
-  wanted = key(name)
-  test.analytes.find_where(analyte => key(analyte.name) == wanted)
-    else fail row.problem("analytes.csv has no analyte {name} for {test.name}")
+fn find_analyte(row: Place, test: Test, name: Spelling) -> Size {
+  test.analytes.find_where(analyte => key(analyte.name) == name.key)
+    else fail row.problem("analytes.csv has no analyte {name.typed} for {test.name}")
 }

@@ -96,7 +96,7 @@ pub spec fn has_low_results(results: [PastResult], test: Test, material: Materia
   rule = test.kinds.get(key(material.kind)) else return false
   rule.limits.size == test.analytes.size and every past in results {
     every at, limit in rule.limits {
-      if key(past.material) == key(material.name) and history.measures(past, test, at) {
+      if past.material.key == key(material.name) and history.measures(past, test, at) {
         past.found.units * 100 < limit.units * test.method.alone_percent
       }
     }

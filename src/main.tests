@@ -347,3 +347,40 @@ test "a word for no group keeps a kind alone however it's typed, unless it's par
   expect not is_pooled_in(typed)
   expect is_pooled_in("{typed} 1") and is_pooled_in("nhóm {typed}")
 }
+
+test "a failure for Pb in one test counts in the others that measure Pb, by their own limits" {
+  tests = ["Lead", "Migration", "Export", "Soluble"]
+  tables = Tables {
+    tests: tests.map(test => "{test},100,10,5,20,50").join("\n"),
+    analytes: "Lead,Pb,10\nMigration,Pb,2\nExport,Pb,10\nSoluble,Pb soluble,2",
+    kinds: tests.map(test => "{test},paint,coatings").join("\n"),
+    limits: "Lead,Pb,paint,90\nMigration,Pb,paint,90\nExport,Pb,paint,500\nSoluble,Pb soluble,paint,90",
+    history: "Sơn vàng,Lead,Pb,140",
+  }
+
+  expect tables.samples() == [
+    "Lead: Sơn vàng (likely failure)",
+    "Lead: Sơn đỏ (no past results)",
+    "Migration: Sơn vàng (likely failure)",
+    "Migration: Sơn đỏ (no past results)",
+    "Export: Sơn vàng (no past results) + Sơn đỏ (no past results)",
+    "Soluble: Sơn đỏ (no past results) + Sơn vàng (no past results)",
+  ]
+}
+
+test "past results from different tests are added up" {
+  tables = Tables {
+    tests: "Lead,100,10,5,20,50\nMigration,100,10,5,20,50",
+    analytes: "Lead,Pb,10\nMigration,Pb,2",
+    kinds: "Lead,paint,coatings\nMigration,paint,coatings",
+    limits: "Lead,Pb,paint,90\nMigration,Pb,paint,90",
+    history: "Sơn đỏ,Lead,Pb,40\nSơn vàng,Migration,Pb,40",
+  }
+
+  expect tables.samples() == [
+    "Lead: Sơn đỏ",
+    "Lead: Sơn vàng (no past results)",
+    "Migration: Sơn đỏ (no past results)",
+    "Migration: Sơn vàng",
+  ]
+}

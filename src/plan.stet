@@ -76,8 +76,9 @@ pub spec fn is_true_to(test: Test, job: Job, member: Member) -> Bool {
   }
 }
 
-// The harm, in terms of the rows of history.csv: whichever row names a pooled material, its result
-// is below the lab's share of that material's limit.
+// The harm, in terms of the rows of history.csv: whichever row names a pooled material and one of
+// the test's analytes, its result is below the lab's share of that material's limit. The row may be
+// from any test.
 pub spec fn pools_no_likely_failure(
   results: [PastResult],
   test: Test,
@@ -96,7 +97,8 @@ pub spec fn has_low_results(results: [PastResult], test: Test, material: Materia
   rule = test.kinds.get(key(material.kind)) else return false
   rule.limits.size == test.analytes.size and every past in results {
     every at, limit in rule.limits {
-      if past.material.key == key(material.name) and history.measures(past, test, at) {
+      if past.material.key == key(material.name)
+          and past.analyte.key == key(test.analytes[at].name) {
         past.found.units * 100 < limit.units * test.method.alone_percent
       }
     }

@@ -23,7 +23,7 @@ MG_STEP, PPM_STEP = Fraction(1, 10), Fraction(1, 10_000)
 BLANK = "_" * 10
 
 # `detection` is keyed by analyte, `groups` by kind, and the other three by (kind or material, analyte).
-# `results` has the rows of history.csv, and `past` the highest of them.
+# `results` has the rows of history.csv that name the test, and `past` the highest from any test.
 Test = namedtuple("Test", "sample min_portion max_pool margin alone detection groups limits results past")
 
 # What the sheets say. A `note` or a `remark` is a list of one text, or empty.
@@ -42,7 +42,9 @@ def random_results(rng, limit, alone):
 
 
 def random_test(rng, kind_of, analyte_count, kinds):
-    detection = {f"Chất {n}": Fraction(rng.randint(1, 400), 16) for n in range(analyte_count)}
+    # Tests share some of their analytes, in any order.
+    numbers = rng.sample(range(analyte_count * 2), analyte_count)
+    detection = {f"Chất {n}": Fraction(rng.randint(1, 400), 16) for n in numbers}
     limits = {
         (kind, analyte): least * rng.choice([1, 3, 4, 5] + [10, 40] * analyte_count * 3)
         for kind in kinds
@@ -67,8 +69,16 @@ def random_test(rng, kind_of, analyte_count, kinds):
         groups={kind: rng.choice(["Nhóm x", "Nhóm x", "Nhóm y", rng.choice(NEVER_POOLED)]) for kind in kinds},
         limits=limits,
         results=results,
-        past={key: max(0 if each in NOTHING_FOUND else each for each in found) for key, found in results.items()},
+        past=None,
     )
+
+
+def with_past(tests):
+    past = Counter()
+    for test in tests.values():
+        for key, results in test.results.items():
+            past[key] = max(past[key], *(0 if result in NOTHING_FOUND else result for result in results))
+    return {name: test._replace(past=past) for name, test in tests.items()}
 
 
 def restyled(rng, name):
@@ -205,10 +215,9 @@ def read_sample(test_name, number, block):
 # ## The rules
 
 def remark_for(test, kind, material):
-    past = {a: test.past[material, a] for a in test.detection if (material, a) in test.past}
-    if any(found * 100 >= test.limits[kind, a] * test.alone for a, found in past.items()):
+    if any(test.past[material, a] * 100 >= test.limits[kind, a] * test.alone for a in test.detection):
         return ["likely failure"]
-    return [] if past else ["no past results"]
+    return [] if any((material, a) in test.results for a in test.detection) else ["no past results"]
 
 
 def retest_reading(test, kinds, analyte):
@@ -315,10 +324,10 @@ def run(seed, materials, products, test_count, analytes):
         for material in kind_of
         for product in rng.sample(range(products), min(products, rng.choice([1, 2, 3, 12])))
     }
-    tests = {
+    tests = with_past({
         f"Phép thử {n}": random_test(rng, kind_of, analytes, rng.sample(KINDS, 3) if n else KINDS)
         for n in range(test_count)
-    }
+    })
     write_input(rng, tests, kind_of, per_toy)
     start = time.monotonic()
     text = subprocess.check_output([os.environ["PROGRAM"], "lab", "job.csv"], encoding="utf-8")

@@ -7,11 +7,7 @@ The spec is a short brief. These are the choices that the lab should confirm.
   material, and it may be collected from any of its products. A product whose materials all come
   from others has no toy taken apart. Batches that must be tested apart need different names.
 - **What is a likely failure?** Assumed: a material with any past result at or above a share of its
-  limit, which the lab sets for each test. Results don't expire, and they count only for their own
-  test. A material with no past results may be pooled.
-- **Should a failure in one test count in another that measures the same analyte?** Assumed not,
-  since two methods may give different results. So a paint that failed for Pb in a Metals test is
-  still pooled in a Lead test, where its sheet says "no past results".
+  limit, which the lab sets for each test. Results don't expire. A material with no past results may be pooled.
 - **Is a past result such as `<500` clean, if the limit is 90?** Assumed so: the material may be
   pooled and its sheet has no remark, though such a result doesn't show that it passed. It could be
   tested alone instead, or marked as having no past results.
@@ -33,11 +29,13 @@ The spec is a short brief. These are the choices that the lab should confirm.
    never pooled is always tested alone.
 3. No failure hides in a pool. If one member is at its limit, and even if the others are clean, the
    instrument can detect it and the reading is above the printed retest reading.
-4. A likely failure is tested on its own.
+4. A likely failure is tested on its own. No material is pooled in a test if a past result for one
+   of that test's analytes, from whichever test, reaches `alone_percent` of its limit there.
 5. Every member of a pool has enough kept back to be retested alone.
 6. The milligrams taken, reserves included, never exceed what the requested toys provide.
 7. Input that is incomplete or contradicts itself gives no plan.
-8. A pool isn't made if its members' highest past results for any analyte would add up to a retest.
+8. A pool isn't made if its members' highest past results for any analyte would add up to a retest,
+   whichever tests they're from.
 9. A retest reading is the highest that keeps rule 3 and the lab's margin.
 10. No requested toy could be left out.
 
@@ -48,7 +46,8 @@ The spec is a short brief. These are the choices that the lab should confirm.
   count, but not whether they were typed as one character or two, or which vowel of oa, oe or uy has
   the tone. So `hòa` and `hoà` are one name. Letters that look like `Đ` count as it, long dashes as
   `-`, and curly quotes as straight ones.
-- The weighing sheets mark each material that has no past results for the test.
+- A weighing sheet marks each likely failure. It marks any other material "no past results" if none
+  of its rows names that test, even if rows from other tests count there.
 - Portions are rounded down to 0.1 mg. If that leaves a pool lighter than a full sample, its detection
   limit is raised in proportion.
 - Retest readings are rounded down to 0.0001 ppm, and stay below the diluted limit even with no margin.

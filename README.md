@@ -55,6 +55,11 @@ so above, lead's is 90 ppm less 20%, divided by 4. A pool is only made if each r
 least the detection limit. A fifth member would bring cadmium's to 12 ppm, where the instrument
 needs 14. One full sample of each member is kept back for its retest.
 
+## Past results
+A row of history.csv names a test and one of its analytes, but it counts in every test that measures
+an analyte of that name, by that test's own limit and `alone_percent`. To keep two methods' results
+apart, name their analytes differently, such as `Pb` and `Pb soluble`.
+
 ## What's proved
 For any tables that the program accepts, a plan has these properties.
 
@@ -72,7 +77,8 @@ Coverage and safety:
 
 Past results:
 - If any row that was read from history.csv has a result at or above `alone_percent` of its
-  material's limit, that material isn't pooled in that test.
+  material's limit for that analyte in a test, that material isn't pooled in that test, whichever
+  test the row is from.
 - The highest of those rows is the one that counts, in whatever order they come. A row for an unknown
   test or analyte gives no plan.
 - For every analyte, the highest past results of a pool's members don't add up to a retest.

@@ -14,19 +14,19 @@ pub data PastResult {
 
 pub type History = Map<Text, List<Level>>
 
-// Returns each material's highest result for each of the test's analytes.
+// Returns each material's highest result for each of the test's analytes, from whichever test.
+// A material in which none of them was found is left out.
 pub fn highest(results: [PastResult], test: Test) -> History {
   claim every _, levels in result { levels.size == test.analytes.size }
   claim misses_none(result, results, test) and adds_none(result, results, test)
 
-  test_key = key(test.name)
   analyte_keys = test.analytes.map(analyte => key(analyte.name))
   var history: History = Map()
   for at, past in results {
     invariant misses_none(history, results[..at], test)
     invariant adds_none(history, results, test)
 
-    if past.test.key != test_key { continue }
+    if past.found == 0 or not analyte_keys.has(past.analyte.key) { continue }
     edit levels =
       history.get_or_insert(past.material.key, List.filled(test.analytes.size, Level(0)))
     raise(edit levels, analyte_keys, past.analyte.key, past.found)
@@ -48,44 +48,70 @@ fn raise(edit levels: List<Level>, analyte_keys: [Text], wanted: Text, found: Le
   }
 }
 
-// The test's history has the highest of these results, and nothing else.
+// Returns the materials that have a result from this very test.
+pub fn tested_by(results: [PastResult], test: Test) -> Set<Text> {
+  claim are_tested_by(result, results, test)
+
+  test_key = key(test.name)
+  var materials = Set<Text>()
+  for at, past in results {
+    invariant are_tested_by(materials, results[..at], test)
+
+    if past.test.key == test_key { materials.add(past.material.key) }
+  }
+
+  materials
+}
+
+// The test has the highest of these results and the materials that it has tested, and nothing else.
 pub spec fn is_recorded(results: [PastResult], test: Test) -> Bool {
-  misses_none(test.history, results, test) and adds_none(test.history, results, test)
+  misses_none(test.history, results, test)
+    and adds_none(test.history, results, test)
+    and are_tested_by(test.tested, results, test)
 }
 
 pub spec fn misses_none(history: History, results: [PastResult], test: Test) -> Bool {
   every past in results {
-    if past.test.key == key(test.name) {
-      history.get(past.material.key) is some(levels) and every at, level in levels {
-        if measures(past, test, at) { level >= past.found }
+    every at in 0..test.analytes.size {
+      if past.found > 0 and measures(past, test, at) {
+        history.get(past.material.key) is some(levels)
+          and at < levels.size
+          and levels[at] >= past.found
       }
     }
   }
 }
 
-// Each material in the history has a result for the test, and each level but 0 was really found.
+// Each level but 0 was really found.
 pub spec fn adds_none(history: History, results: [PastResult], test: Test) -> Bool {
   every material, levels in history {
-    (any past in results {
-      past.material.key == material and past.test.key == key(test.name)
-    })
-      and every at, level in levels {
-        level == 0 or any past in results {
-          past.material.key == material and measures(past, test, at) and past.found == level
-        }
+    every at, level in levels {
+      level == 0 or any past in results {
+        past.material.key == material and measures(past, test, at) and past.found == level
       }
+    }
   }
 }
 
+pub spec fn are_tested_by(materials: Set<Text>, results: [PastResult], test: Test) -> Bool {
+  (every past in results {
+    if is_from(past, test) { materials.has(past.material.key) }
+  })
+    and every material in materials {
+      any past in results { past.material.key == material and is_from(past, test) }
+    }
+}
+
+// Whether the result names one of these tests, and one of that test's analytes.
 pub spec fn counts_in(past: PastResult, tests: [Test]) -> Bool {
   any test in tests {
-    any at in 0..test.analytes.size { measures(past, test, at) }
+    is_from(past, test) and any at in 0..test.analytes.size { measures(past, test, at) }
   }
 }
 
-// Whether the result is for this test, and for its analyte at this position.
+pub spec fn is_from(past: PastResult, test: Test) -> Bool { past.test.key == key(test.name) }
+
+// Whether the result is for the test's analyte at this position, whichever test it's from.
 pub spec fn measures(past: PastResult, test: Test, analyte: Int) -> Bool {
-  past.test.key == key(test.name)
-    and 0 <= analyte < test.analytes.size
-    and past.analyte.key == key(test.analytes[analyte].name)
+  0 <= analyte < test.analytes.size and past.analyte.key == key(test.analytes[analyte].name)
 }

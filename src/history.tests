@@ -29,13 +29,16 @@ test "the highest result counts, in any order and however its names are typed" {
   expect highest(rows, metals()) == Map.of_pairs([("sơn đỏ", [0, 80.5])])
 }
 
-test "a result counts only for its own material, test and analyte" {
+test "a result counts only for its own material and analyte, from whichever test" {
   rows = [
     row("Red", "Metals", "Pb", 7),
     row("Red", "Total lead", "Pb", 900),
     row("Blue", "Metals", "Cd", 8),
     row("Green", "Total lead", "Pb", 900),
+    row("White", "Total lead", "Pb soluble", 900),
   ]
 
-  expect highest(rows, metals()) == Map.of_pairs([("red", [7, 0]), ("blue", [0, 8])])
+  expect highest(rows, metals())
+    == Map.of_pairs([("red", [900, 0]), ("blue", [0, 8]), ("green", [900, 0])])
+  expect tested_by(rows, metals()) == Set.of(["red", "blue"])
 }

@@ -45,13 +45,15 @@ fn is_group_name(key: Str) -> Bool {
 pub data KindRule { group: PoolGroup?, limits: List<Limit> }
 
 // The test is required of exactly the kinds in `kinds`. `history` has each material's highest past
-// result for each analyte.
+// result for each analyte, from whichever test, unless all are 0. `tested` has the materials with a
+// result from this test.
 pub data Test {
   name: Text,
   method: Method,
   analytes: List<Analyte>,
   kinds: Map<Text, KindRule>,
   history: Map<Text, List<Level>>,
+  tested: Set<Text> = Set(),
 }
 
 // No list of the test falls short, and each limit can be seen in a full sample.

@@ -192,7 +192,11 @@ fn read_history(file: File, edit tests: List<Test>) {
   claim if succeeds { has_history_of(file, tests) }
 
   results = past_results(file)
-  for edit test in tests { test.history = history.highest(results, test) }
+  for edit test in tests {
+    test.history = history.highest(results, test)
+    test.tested = history.tested_by(results, test)
+  }
+
   for past in results { check_names(file, tests, past) }
 }
 

@@ -97,8 +97,7 @@ pub spec fn has_low_results(results: [PastResult], test: Test, material: Materia
   rule = test.kinds.get(key(material.kind)) else return false
   rule.limits.size == test.analytes.size and every past in results {
     every at, limit in rule.limits {
-      if past.material.key == key(material.name)
-          and past.analyte.key == key(test.analytes[at].name) {
+      if past.material.key == key(material.name) and history.measures(past, test, at) {
         past.found.units * 100 < limit.units * test.method.alone_percent
       }
     }

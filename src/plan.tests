@@ -28,7 +28,7 @@ test "a test takes only the kinds that require it" {
   expect plan.teardown.taken == [[150], [200], [150]]
 }
 
-test "a past failure counts only for its own test" {
+test "each test is planned by its own history" {
   var failed = required_of(["paint"])
   failed.history["m0"] = [120]
   plan = make([failed, required_of(["paint"])], job_of(1, [[(0, 50)], [(0, 50)]]))

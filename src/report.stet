@@ -102,10 +102,10 @@ fn sample_block(test: Test, job: Job, number: Int, sample: Sample) -> Text {
     + indented_table(readings, [:left, :right])
 }
 
-// A material without past results is pointed out, in case its name was misspelled.
+// A material that this test has no results for is pointed out, in case its name was misspelled.
 fn remark(test: Test, job: Job, member: Member) -> Text {
   if pool.is_likely_failure(test.method, member) { return "likely failure" }
-  if test.history.has(job.materials[member.material].key) { "" } else { "no past results" }
+  if test.tested.has(job.materials[member.material].key) { "" } else { "no past results" }
 }
 
 // Thousands aren't marked, since a Vietnamese reader takes 1,740 for less than two.

@@ -157,6 +157,13 @@ pub fn Rows.read<T: Csv + Owned>(self) -> T {
   row
 }
 
+// Checks a cell as a Name would. It keeps the key, which a long table shouldn't work out twice.
+pub fn Rows.name(self, column: Str, take cell: Text) -> Spelling {
+  name = Spelling(cell)
+  if name.key.is_empty() { fail @problem("{column} can't be blank") }
+  name
+}
+
 // Decoding ignores trailing zeros, so it would take a gram that's written 1.000 for one milligram.
 fn may_be_thousands(number: Str) -> Bool {
   groups = number.split_in(ascii_set(".,")).list()

@@ -20,7 +20,7 @@ data TestRow {
 data AnalyteRow { test: Name, analyte: Name, detection_ppm: Limit }
 data KindRow { test: Name, kind: Name, pool_group: Text }
 data LimitRow { test: Name, analyte: Name, kind: Name, limit_ppm: Limit }
-data HistoryRow { material: Name, test: Name, analyte: Name, result_ppm: Text }
+data HistoryRow { material: Text, test: Text, analyte: Text, result_ppm: Text }
 data MeasuredRow { result_ppm: Level }
 
 TestRow is Csv
@@ -221,19 +221,16 @@ pub fn past_results(file: File) -> List<PastResult> {
   var results = List<PastResult>(), rows = input.rows<HistoryRow>(file)
   while rows.next() {
     row = rows.read<HistoryRow>()
+    material = rows.name("material", row.material)
+    test = rows.name("test", row.test)
+    analyte = rows.name("analyte", row.analyte)
     found: Level = if is_nothing_found(rows.place(), row.result_ppm) {
       0
     } else {
       rows.read<MeasuredRow>().result_ppm
     }
 
-    results.push(PastResult {
-      line: rows.place().line,
-      material: Spelling(row.material),
-      test: Spelling(row.test),
-      analyte: Spelling(row.analyte),
-      found,
-    })
+    results.push(PastResult { line: rows.place().line, material, test, analyte, found })
   }
 
   results

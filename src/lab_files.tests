@@ -169,3 +169,13 @@ test "a damaged history is refused, so that no later row is lost" {
   expect refusal(Files { ..lab_with(), history: File { name: "history.csv", text } })
     == "history.csv, line 1: two columns have the same name"
 }
+
+test "a past result with a blank name is refused" {
+  blank = each("", " ", "\u{200b}")
+  expect refusal(lab_with(history: "{blank},Metals,Pb,500"))
+    == "history.csv, line 2: material can't be blank"
+  expect refusal(lab_with(history: "Red,{blank},Pb,500"))
+    == "history.csv, line 2: test can't be blank"
+  expect refusal(lab_with(history: "Red,Metals,{blank},500"))
+    == "history.csv, line 2: analyte can't be blank"
+}

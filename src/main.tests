@@ -384,3 +384,31 @@ test "past results from different tests are added up" {
     "Migration: Sơn vàng",
   ]
 }
+
+fn in_doubt(line: Int, past: Str, listed: Str) -> Text {
+  "history.csv, line {line}: {past} isn't in the job, but differs from its {listed} only by accents"
+}
+
+test "a failure under Son do isn't lost for Sơn đỏ" {
+  tables = Tables {
+    history: "Sơn đỏ,Lead,Pb,ND\nSon do,Lead,Pb,500",
+    materials: ["Sơn đỏ,paint", "Sơn trắng,paint"],
+  }
+
+  expect tables.samples() == [in_doubt(3, "Son do", "Sơn đỏ")]
+}
+
+test "a failure under Sơn đỏ isn't lost for SON DO" {
+  tables = Tables { history: "Sơn đỏ,Lead,Pb,500", materials: ["SON DO,paint", "SON TRANG,paint"] }
+  expect tables.samples() == [in_doubt(2, "Sơn đỏ", "SON DO")]
+}
+
+test "names that both have accents, or are both in the job, are different materials" {
+  tables = Tables {
+    history: "Sơn vang,Lead,Pb,500\nTim,Lead,Pb,500\nSon lam,Lead,Pb,500",
+    materials: ["Sơn vàng,paint", "Tím,paint", "Tim,paint"],
+  }
+
+  expect tables.samples()
+    == ["Lead: Sơn vàng (no past results) + Tím (no past results)", "Lead: Tim (likely failure)"]
+}

@@ -5,6 +5,7 @@
 import cli
 import io
 import system
+import ./accents
 import ./input { File, Problem }
 import ./job_file
 import ./lab_files
@@ -57,6 +58,12 @@ fn sheets_for(files: lab_files.Files, job_table: File) -> Text {
       and every at, test in planned_tests {
         plan.pools_no_likely_failure(results, test, planned_job, planned.samples[at])
       }
+  }
+
+  // Nor while a row may be for one of the job's materials, under a name with or without accents.
+  claim before report.text(_, planned_job, _) {
+    lab_files.past_results(files.history) returns results
+      and every past in results { not accents.is_in_doubt(past, planned_job) }
   }
 
   tests = lab_files.read(files)

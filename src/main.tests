@@ -412,3 +412,39 @@ test "names that both have accents, or are both in the job, are different materi
   expect tables.samples()
     == ["Lead: Sơn vàng (no past results) + Tím (no past results)", "Lead: Tim (likely failure)"]
 }
+
+// Each row has a name, another way to type it, and the name with no accents.
+table Paint  | spelled: Str | retyped: Str | bare: Str {
+  red        | "Sơn đỏ"     | "SƠN  ĐỎ"    | "Son do"
+  half_red   | "Sơn do"     | "sơn do"     | "Son do"
+  other_red  | "Son đo"     | "SON ĐO"     | "Son do"
+  bare_red   | "Son do"     | "SON DO"     | "Son do"
+  glass      | "Thủy"       | "Thuỷ"       | "Thuy"
+  bare_glass | "Thuy"       | "thuy"       | "Thuy"
+  white      | "Sơn trắng"  | "SƠN TRẮNG"  | "Son trang"
+}
+
+type Paints = List<Paint> where it.size <= 4
+
+test "a plan is refused for just the names in doubt, and for the first" (
+  first: Paint,
+  others: Paints,
+  past: Paints,
+) {
+  listed = Set.of([first] + others).keys()
+  result = each("ND", "500")
+  samples = Tables {
+    history: past.map(paint => "{paint.retyped},Lead,Pb,{result}").join("\n"),
+    materials: listed.map(paint => "{paint.spelled},paint"),
+  }.samples()
+
+  for at, row in past {
+    if listed.has(row) { continue }
+    twin = listed.first_where(paint => paint.bare == row.spelled or paint.spelled == row.bare)
+      else continue
+    expect samples == [in_doubt(at + 2, row.retyped, twin.spelled)]
+    return
+  }
+
+  expect not samples.is_empty() and samples.all(sample => sample.starts_with("Lead: "))
+}

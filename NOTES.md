@@ -11,10 +11,6 @@ The spec is a short brief. These are the choices that the lab should confirm.
 - **Is a past result such as `<500` clean, if the limit is 90?** Assumed so: the material may be
   pooled and its sheet has no remark, though such a result doesn't show that it passed. It could be
   tested alone instead, or marked as having no past results.
-- **Should a name in history.csv that isn't in the job be reported?** Assumed not, since most are
-  from other jobs. So a failure under `Son do` is missed for `Sơn đỏ`, which is then pooled. If it
-  also has a clean result under its right name, its sheet has no remark. A list of all the lab's
-  materials would let such rows be refused.
 - **Could a concentration be typed with a thousands mark?** Assumed not, since instruments report
   three decimals. So `1.200` between commas, or `1,200` between semicolons, is 1.2 ppm, and a past
   failure of 1200 that's typed so is missed. Refusing those would refuse a real `1.200` too.
@@ -38,6 +34,8 @@ The spec is a short brief. These are the choices that the lab should confirm.
    whichever tests they're from.
 9. A retest reading is the highest that keeps rule 3 and the lab's margin.
 10. No requested toy could be left out.
+11. No plan is printed while history.csv has a material that isn't in the job, and whose name is one
+    in the job with all its accents dropped, or the other way around.
 
 ## Other rules
 - A past result of `ND`, or of `<` and then one number or word, counts as nothing found. With more
@@ -46,6 +44,9 @@ The spec is a short brief. These are the choices that the lab should confirm.
   count, but not whether they were typed as one character or two, or which vowel of oa, oe or uy has
   the tone. So `hòa` and `hoà` are one name. Letters that look like `Đ` count as it, long dashes as
   `-`, and curly quotes as straight ones.
+- Dropping a name's accents drops those of any language, as in `ü`, and turns `đ` into `d`. A refusal
+  under rule 11 gives the first such row, whatever its result, and the first of the job's names that
+  fits.
 - A weighing sheet marks each likely failure. It marks any other material "no past results" if none
   of its rows names that test, even if rows from other tests count there.
 - Portions are rounded down to 0.1 mg. If that leaves a pool lighter than a full sample, its detection

@@ -60,6 +60,11 @@ A row of history.csv names a test and one of its analytes, but it counts in ever
 an analyte of that name, by that test's own limit and `alone_percent`. To keep two methods' results
 apart, name their analytes differently, such as `Pb` and `Pb soluble`.
 
+There is no plan if history.csv has a material that isn't in the job, and its name is one in the job
+with all the accents dropped, or the other way around, as with `Son do` and `Sơn đỏ`. Spell the two
+alike if they are one material, and rename one if they aren't. Other misspellings are still missed,
+and so is a name with only some of its accents, such as `Sơn do`.
+
 ## What's proved
 For any tables that the program accepts, a plan has these properties.
 
@@ -82,6 +87,8 @@ Past results:
 - The highest of those rows is the one that counts, in whatever order they come. A row for an unknown
   test or analyte gives no plan.
 - For every analyte, the highest past results of a pool's members don't add up to a retest.
+- No plan is printed while a row's material isn't in the job, but differs from one that is only in
+  that one of the two names has no accents. The check on accents refuses no other row.
 
 Masses and waste:
 - What is collected of a material equals its portions plus its reserves, and what is taken from a
@@ -94,15 +101,15 @@ Masses and waste:
 ### Where the proofs stop
 - They begin with the values that were read, and end with the plan before it's printed. They don't
   say that those values are the ones in the files, or that every row was read.
-- They take it as given which spellings are the same name.
+- They take it as given which spellings are the same name, and what a name is without its accents.
 - They cover the plans that are made. They don't say that good tables are accepted, or that a run
   never stops on an internal error. Overflow is checked as the program runs, and stops it with no plan.
 
 The main claims are in src/plan.stet, src/pool.stet, src/lab_files.stet and src/main.stet.
 
 ## What's only tested
-- Reading the tables' rows and numbers, including `ND` and `<5`, which spellings match, and refusing
-  the other mistakes that NOTES.md lists.
+- Reading the tables' rows and numbers, including `ND` and `<5`, which spellings match, dropping
+  accents, which row and names a refusal gives, and refusing the other mistakes that NOTES.md lists.
 - Printing. test/audit.py runs the program on random jobs, with repeated past results and retyped
   names. It checks every number, remark and heading of the sheets against the input tables.
 - That tests are saved. Without past results, the number of samples matched the fewest possible on

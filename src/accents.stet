@@ -2,8 +2,44 @@
 
 import unicode
 import ./history { PastResult }
-import ./input { key }
+import ./input { File, Place, key }
 import ./job { Job }
+
+// Nobody can be sure whether such a row is for the job's material, so it's neither counted nor
+// skipped.
+pub fn check(file: File, results: [PastResult], job: Job) {
+  claim fails == any past in results { is_in_doubt(past, job) }
+
+  // Each of these has the name of the first material with that key.
+  var by_key = Map<Text, Text>(), by_plain_key = Map<Text, Text>()
+  for at, material in job.materials {
+    invariant every done in job.materials[..at] {
+      by_key.has(done.key) and by_plain_key.has(plain(done.key))
+    }
+
+    invariant every name, _ in by_key {
+      any each in job.materials { each.key == name }
+    }
+
+    invariant every name, _ in by_plain_key {
+      any each in job.materials { plain(each.key) == name }
+    }
+
+    _ = by_key.get_or_insert(material.key, material.name)
+    _ = by_plain_key.get_or_insert(plain(material.key), material.name)
+  }
+
+  for at, past in results {
+    invariant every done in results[..at] { not is_in_doubt(done, job) }
+
+    name = past.material
+    if by_key.has(name.key) { continue }
+    listed = by_plain_key.get(name.key) else by_key.get(plain(name.key)) else continue
+    fail Place { file, line: past.line }.problem(
+      "{name.typed} isn't in the job, but differs from its {listed} only by accents"
+    )
+  }
+}
 
 // Whether the row's material isn't in the job, but is one that is with all its accents dropped, or
 // the other way around.

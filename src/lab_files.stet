@@ -8,6 +8,9 @@ import ./lab { Analyte, KindRule, Level, Limit, Margin, Mass, Method, Percent, P
 
 pub data Files { tests: File, analytes: File, kinds: File, limits: File, history: File }
 
+// `results` has the rows of history.csv.
+pub data Lab { tests: List<Test>, results: List<PastResult> }
+
 data TestRow {
   test: Name,
   sample_mg: Mass,
@@ -30,19 +33,19 @@ LimitRow is Csv
 HistoryRow is Csv
 MeasuredRow is Csv
 
-pub fn read(files: Files) -> List<Test> {
+pub fn read(files: Files) -> Lab {
   claim if succeeds {
-    every test in result { lab.is_complete(test) }
+    every test in result.tests { lab.is_complete(test) }
   }
 
-  claim if succeeds { has_history_of(files.history, result) }
+  claim if succeeds { has_history_of(files.history, result.results, result.tests) }
 
   var tests = read_tests(files.tests)
   read_analytes(files.analytes, edit tests)
   read_kinds(files.kinds, edit tests)
   read_limits(files.limits, edit tests)
-  read_history(files.history, edit tests)
-  tests
+  results = read_history(files.history, edit tests)
+  Lab { tests, results }
 }
 
 fn read_tests(file: File) -> List<Test> {
@@ -186,10 +189,10 @@ spec fn can_detect(tests: [Test], limits: Map<(Size, Size, Text), Limit>) -> Boo
 
 spec fn awaits_history(test: Test) -> Bool { test.analytes.size > 0 and test.history.is_empty() }
 
-fn read_history(file: File, edit tests: List<Test>) {
+fn read_history(file: File, edit tests: List<Test>) -> List<PastResult> {
   proved require every test in tests { lab.is_complete(test) }
   claim every test in tests { lab.is_complete(test) }
-  claim if succeeds { has_history_of(file, tests) }
+  claim if succeeds { has_history_of(file, result, tests) }
 
   results = past_results(file)
   for edit test in tests {
@@ -198,6 +201,7 @@ fn read_history(file: File, edit tests: List<Test>) {
   }
 
   for past in results { check_names(file, tests, past) }
+  results
 }
 
 // A result for an unknown test or analyte would otherwise be lost.
@@ -211,8 +215,9 @@ fn check_names(file: File, tests: [Test], past: PastResult) {
 }
 
 // Every row of the file counts toward some test, and each test has the highest of its results.
-pub spec fn has_history_of(file: File, tests: [Test]) -> Bool {
-  past_results(file) returns results
+pub spec fn has_history_of(file: File, results: [PastResult], tests: [Test]) -> Bool {
+  past_results(file) returns rows
+    and rows == results
     and (every test in tests { history.is_recorded(results, test) })
     and every past in results { history.counts_in(past, tests) }
 }

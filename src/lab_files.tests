@@ -29,7 +29,7 @@ fn refusal(files: Files) -> Text {
 }
 
 test "the tables make one test, with its limits in the order of its analytes" {
-  expect read(lab_with()) == [
+  expect read(lab_with()).tests == [
     Test {
       name: "Metals",
       method: Method {
@@ -47,15 +47,16 @@ test "the tables make one test, with its limits in the order of its analytes" {
 }
 
 test "a kind with a blank group is never pooled" {
-  tests =
-    read(lab_with(kinds: "Metals,metal, \n", limits: "Metals,Pb,metal,100\nMetals,Cd,metal,2.5\n"))
-  expect tests[0].kinds.get("metal") == KindRule { group: none, limits: [100, 2.5] }
+  lab = read(
+    lab_with(kinds: "Metals,metal, \n", limits: "Metals,Pb,metal,100\nMetals,Cd,metal,2.5\n")
+  )
+  expect lab.tests[0].kinds.get("metal") == KindRule { group: none, limits: [100, 2.5] }
 }
 
 test "a group that only looks blank is blank" {
   limits = "Metals,Pb,metal,100\nMetals,Cd,metal,100\n"
-  tests = read(lab_with(kinds: "Metals,metal,{each("\u{a0}", "\u{200b}")}\n", limits: limits))
-  expect tests[0].kinds.get("metal") == KindRule { group: none, limits: [100, 100] }
+  lab = read(lab_with(kinds: "Metals,metal,{each("\u{a0}", "\u{200b}")}\n", limits: limits))
+  expect lab.tests[0].kinds.get("metal") == KindRule { group: none, limits: [100, 100] }
 }
 
 test "a row that is given twice is refused" {
@@ -109,10 +110,10 @@ test "a number outside its range is refused" {
 }
 
 test "the highest past result counts, wherever it is in the file" {
-  tests = read(
+  lab = read(
     lab_with(history: "Red,Metals,Pb,12\nred,Metals,Pb,80.5\nRed,Metals,Pb,3\nBlue,Metals,Cd,7\n")
   )
-  expect tests[0].history.get("red") == [80.5, 0] and tests[0].history.get("blue") == [0, 7]
+  expect lab.tests[0].history.get("red") == [80.5, 0] and lab.tests[0].history.get("blue") == [0, 7]
 }
 
 test "a past result is found however the spaces in its names were typed" {
@@ -124,16 +125,16 @@ test "a past result is found however the spaces in its names were typed" {
     "\u{a0}Sơn cam",
     "Sơn \u{200b}cam\u{feff}",
   )
-  tests = read(lab_with(history: "Sơn cam,Metals,Pb,ND\n{name},Metals,Pb,500\n"))
-  expect tests[0].history == Map.of_pairs([("sơn cam", [500, 0])])
+  lab = read(lab_with(history: "Sơn cam,Metals,Pb,ND\n{name},Metals,Pb,500\n"))
+  expect lab.tests[0].history == Map.of_pairs([("sơn cam", [500, 0])])
 }
 
 test "a result below detection counts as nothing found, and doesn't erase an earlier one" {
   reported = each("ND", "nd", "<5", " < LOQ", "<0.005", "\"< 2,5\"", "<\u{a0}5")
-  tests = read(
+  lab = read(
     lab_with(history: "Red,Metals,Pb,60\nRed,Metals,Pb,{reported}\nRed,Metals,Cd,{reported}\n")
   )
-  expect tests[0].history.get("red") == [60, 0]
+  expect lab.tests[0].history.get("red") == [60, 0]
 }
 
 test "a failed repeat isn't hidden by the <5 before it" {

@@ -66,9 +66,10 @@ fn sheets_for(files: lab_files.Files, job_table: File) -> Text {
       and every past in results { not accents.is_in_doubt(past, planned_job) }
   }
 
-  tests = lab_files.read(files)
-  job = job_file.read(job_table, tests)
-  report.text(tests, job, plan.make(tests, job))
+  lab = lab_files.read(files)
+  job = job_file.read(job_table, lab.tests)
+  accents.check(files.history, lab.results, job)
+  report.text(lab.tests, job, plan.make(lab.tests, job))
 }
 
 fn main() -> u8 {

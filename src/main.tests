@@ -237,11 +237,12 @@ data Tables {
   limits: Text = "Lead,Pb,paint,90",
   history: Text = "",
   materials: List<Text> = ["Sơn đỏ,paint", "Sơn vàng,paint"],
-  separator: Text = ",",
+  has_semicolons: Bool = false,  // whether to save them as a Vietnamese spreadsheet would
 }
 
 fn Tables.file(self, name: Str, header: Str, rows: Str) -> File {
-  File { name, text: "{header}\n{rows}\n".replace(",", @separator) }
+  text = "{header}\n{rows}\n"
+  File { name, text: if @has_semicolons { text.replace(",", ";").replace(".", ",") } else { text } }
 }
 
 // A line for each sample on the weighing sheets, with its members and their remarks, or the
@@ -447,4 +448,38 @@ test "a plan is refused for just the names in doubt, and for the first" (
   }
 
   expect not samples.is_empty() and samples.all(sample => sample.starts_with("Lead: "))
+}
+
+test "<500 isn't clean against a limit of 90, unless its own test sees no lower" {
+  tables = Tables {
+    has_semicolons: true,
+    tests: "Lead,100,10,5,20,50\nScreen,100,10,5,20,50",
+    analytes: "Lead,Pb,10\nScreen,Pb,500",
+    kinds: "Lead,paint,coatings\nScreen,metal,",
+    limits: "Lead,Pb,paint,90\nScreen,Pb,metal,600",
+    history: """
+      Sơn đỏ,Lead,Pb,<10
+      Sơn trắng,Lead,Pb,<LOQ
+      Sơn lam,Screen,Pb,<500
+      Sơn vàng,Lead,Pb,<500
+      Sơn cam,Lead,Pb,<45.5
+      """,
+    materials: ["đỏ", "trắng", "lam", "vàng", "cam"].map(color => "Sơn {color},paint"),
+  }
+
+  expect tables.samples() == [
+    "Lead: Sơn đỏ + Sơn trắng + Sơn lam (no past results)",
+    "Lead: Sơn vàng (likely failure)",
+    "Lead: Sơn cam (likely failure)",
+  ]
+}
+
+test "<1,000 between commas is refused, as 1,000 is" {
+  tables = Tables {
+    history: "Sơn đỏ,Lead,Pb,\"<1,000\"",
+    materials: ["Sơn đỏ,paint", "Sơn trắng,paint"],
+  }
+
+  expect tables.samples()
+    == ["history.csv, line 2: result_ppm must be a number with at most 4 decimal places"]
 }

@@ -1,3 +1,5 @@
+import ./lab { Ppm }
+
 const tests_header = "test,sample_mg,min_portion_mg,max_pool,margin_percent,alone_percent\n"
 
 // A valid lab, with these rows added to its tables.
@@ -179,4 +181,54 @@ test "a past result with a blank name is refused" {
     == "history.csv, line 2: test can't be blank"
   expect refusal(lab_with(history: "Red,Metals,{blank},500"))
     == "history.csv, line 2: analyte can't be blank"
+}
+
+// What a history with one result for lead comes to: the level that counts, or the refusal.
+fn outcome_of(result: Str, separator: Str) -> Text {
+  text = "material,test,analyte,result_ppm\nRed,Metals,Pb,".replace(",", separator) + "\"{result}\""
+  lab = read(Files { ..lab_with(), history: File { name: "history.csv", text } }) catch problem {
+    return "{problem}"
+  }
+
+  "{lab.tests[0].history.get("red")?.first() else Level(0)}"
+}
+
+test "<N counts as N above the detection limit, and otherwise as nothing" (drawn: Level) {
+  bound = each(drawn, 4.9999, 5, 5.0001)
+  counted: Level = if bound > 5 { bound } else { 0 }
+  expect outcome_of("<{bound}", ",") == "{counted}"
+  expect outcome_of("< {bound}".replace(".", ","), ";") == "{counted}"
+}
+
+test "a number is read or refused alike, with or without a < before it" {
+  separator = each(",", ";", "\t", "|")
+  number = each(
+    "1.200",
+    "1,200",
+    "45.5",
+    "45,5",
+    "1.200,5",
+    "1,200.5",
+    "1 200",
+    "1_200",
+    "60.",
+    "060",
+    "+60",
+    "-60",
+    "6e1",
+    "6,5E1",
+    "1e99",
+    "60.00001",
+    "60.00000",
+    "0.00001",
+    "1000000",
+    "1000001",
+    "６０",
+  )
+  (plain, bound) = (outcome_of(number, separator), outcome_of("<{number}", separator))
+  if Ppm.read(plain) is some(level) {
+    expect bound == "{if level > 5 { level } else { Ppm(0) }}"
+  } else {
+    expect bound.starts_with("history.csv, line 2: result_ppm ")
+  }
 }

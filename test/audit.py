@@ -16,7 +16,7 @@ from decimal import Decimal
 from fractions import Fraction
 
 KINDS = ["Sơn", "mực in", "PVC", "ABS", "thủy tinh"]
-NOTHING_FOUND = ["ND", "nd", "<5", "< 9999", "<LOQ"]
+NOTHING_FOUND = ["ND", "nd", "<LOQ"]
 NEVER_POOLED = ["", "-", "(?)", "none", "no", "n/a", "không"]
 OTHER_SPELLINGS = [("ủy", "uỷ"), ("òa", "oà"), ("đ", "\u00f0"), ("-", "\u2013")]
 MG_STEP, PPM_STEP = Fraction(1, 10), Fraction(1, 10_000)
@@ -26,6 +26,9 @@ BLANK = "_" * 10
 # `results` has the rows of history.csv that name the test, and `past` the highest from any test.
 Test = namedtuple("Test", "sample min_portion max_pool margin alone detection groups limits results past")
 
+# A result such as <5.
+Below = namedtuple("Below", "ppm")
+
 # What the sheets say. A `note` or a `remark` is a list of one text, or empty.
 Collected = namedtuple("Collected", "product material per_toy mg note")
 Member = namedtuple("Member", "material kind portion reserve remark")
@@ -34,11 +37,12 @@ Sample = namedtuple("Sample", "members thresholds")
 
 # ## Random input
 
-def random_results(rng, limit, alone):
+def random_results(rng, limit, alone, detection):
     """A few past results, of which some are at the line for a likely failure or just below it."""
     line = -(-limit * alone / 100 // PPM_STEP) * PPM_STEP
     numbers = [limit * tenths // 10 for tenths in [0, 1, 2, 4, 5, 10, 30]] + [line, line - PPM_STEP]
-    return rng.choices(numbers + NOTHING_FOUND, k=rng.choice([1, 1, 2, 4]))
+    bounds = [Below(ppm) for ppm in [detection, detection + PPM_STEP, line, Fraction(5), Fraction(9999)]]
+    return rng.choices(numbers + bounds + NOTHING_FOUND, k=rng.choice([1, 1, 2, 4]))
 
 
 def random_test(rng, kind_of, analyte_count, kinds):
@@ -54,7 +58,9 @@ def random_test(rng, kind_of, analyte_count, kinds):
 
     # The lab also has results for materials outside the job, and for kinds that no longer need the test.
     results = {
-        (material, analyte): random_results(rng, limits.get((kind, analyte), Fraction(90)), alone)
+        (material, analyte): random_results(
+            rng, limits.get((kind, analyte), Fraction(90)), alone, detection[analyte]
+        )
         for material, kind in {**kind_of, "Sơn cũ": kinds[0]}.items()
         if rng.random() < 0.4
         for analyte in rng.sample(list(detection), rng.randint(1, min(analyte_count, 3)))
@@ -73,11 +79,18 @@ def random_test(rng, kind_of, analyte_count, kinds):
     )
 
 
+def found_by(result, detection):
+    if isinstance(result, Below):
+        return result.ppm if result.ppm > detection else 0
+    return 0 if result in NOTHING_FOUND else result
+
+
 def with_past(tests):
     past = Counter()
     for test in tests.values():
-        for key, results in test.results.items():
-            past[key] = max(past[key], *(0 if result in NOTHING_FOUND else result for result in results))
+        for (material, analyte), results in test.results.items():
+            found = [found_by(result, test.detection[analyte]) for result in results]
+            past[material, analyte] = max(past[material, analyte], *found)
     return {name: test._replace(past=past) for name, test in tests.items()}
 
 
@@ -106,6 +119,8 @@ def write_table(rng, path, header, rows):
     columns = shuffled(rng, range(len(names)))
 
     def text(cell):
+        if isinstance(cell, Below):
+            return rng.choice(["<", "< "]) + text(cell.ppm)
         if isinstance(cell, Fraction):
             return str(Decimal(cell.numerator) / cell.denominator).replace(".", decimal_mark)
         return cell

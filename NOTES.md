@@ -8,9 +8,6 @@ The spec is a short brief. These are the choices that the lab should confirm.
   from others has no toy taken apart. Batches that must be tested apart need different names.
 - **What is a likely failure?** Assumed: a material with any past result at or above a share of its
   limit, which the lab sets for each test. Results don't expire. A material with no past results may be pooled.
-- **Is a past result such as `<500` clean, if the limit is 90?** Assumed so: the material may be
-  pooled and its sheet has no remark, though such a result doesn't show that it passed. It could be
-  tested alone instead, or marked as having no past results.
 - **Could a concentration be typed with a thousands mark?** Assumed not, since instruments report
   three decimals. So `1.200` between commas, or `1,200` between semicolons, is 1.2 ppm, and a past
   failure of 1200 that's typed so is missed. Refusing those would refuse a real `1.200` too.
@@ -38,8 +35,9 @@ The spec is a short brief. These are the choices that the lab should confirm.
     in the job with all its accents dropped, or the other way around.
 
 ## Other rules
-- A past result of `ND`, or of `<` and then one number or word, counts as nothing found. With more
-  than that, as in `<5 / 140` or `<5 ppm`, it's refused.
+- A past result of `<` and then one word counts as nothing found. A number after `<` is read like any
+  other ppm in its file, and refused where that would be. With more than one number or word, as in
+  `<5 / 140` or `<5 ppm`, the result is refused.
 - In a name, any run of spaces counts as one space, and invisible characters are ignored. Accents
   count, but not whether they were typed as one character or two, or which vowel of oa, oe or uy has
   the tone. So `hòa` and `hoà` are one name. Letters that look like `Đ` count as it, long dashes as

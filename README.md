@@ -60,6 +60,9 @@ A row of history.csv names a test and one of its analytes, but it counts in ever
 an analyte of that name, by that test's own limit and `alone_percent`. To keep two methods' results
 apart, name their analytes differently, such as `Pb` and `Pb soluble`.
 
+A result such as `<500` counts as 500 found if that's above the `detection_ppm` of the row's own test
+and analyte. At or below that it counts as nothing found, in every test, and so do `ND` and `<LOQ`.
+
 There is no plan if history.csv has a material that isn't in the job, and its name is one in the job
 with all the accents dropped, or the other way around, as with `Son do` and `Sơn đỏ`. Spell the two
 alike if they are one material, and rename one if they aren't. Other misspellings are still missed,
@@ -84,6 +87,8 @@ Past results:
 - If any row that was read from history.csv has a result at or above `alone_percent` of its
   material's limit for that analyte in a test, that material isn't pooled in that test, whichever
   test the row is from.
+- In that rule and the next two, `<N` is a result of N if N is above the detection limit of the row's
+  own test and analyte, and otherwise of 0.
 - The highest of those rows is the one that counts, in whatever order they come. A row for an unknown
   test or analyte gives no plan.
 - For every analyte, the highest past results of a pool's members don't add up to a retest.
@@ -108,8 +113,9 @@ Masses and waste:
 The main claims are in src/plan.stet, src/pool.stet, src/lab_files.stet and src/main.stet.
 
 ## What's only tested
-- Reading the tables' rows and numbers, including `ND` and `<5`, which spellings match, dropping
-  accents, which row and names a refusal gives, and refusing the other mistakes that NOTES.md lists.
+- Reading the tables' rows and numbers, including `ND`, the number in `<5` and the marks for a kind
+  that's never pooled. So are which spellings match, dropping accents, which row and names a refusal
+  gives, and refusing the other mistakes that NOTES.md lists.
 - Printing. test/audit.py runs the program on random jobs, with repeated past results and retyped
   names. It checks every number, remark and heading of the sheets against the input tables.
 - That tests are saved. Without past results, the number of samples matched the fewest possible on

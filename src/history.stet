@@ -3,13 +3,14 @@
 import ./input { Spelling, key }
 import ./lab { Level, Test }
 
-// One row of history.csv.
+// One row of history.csv. `is_bound` says that the result was "less than" `found`, as in <5.
 pub data PastResult {
   line: Size,
   material: Spelling,
   test: Spelling,
   analyte: Spelling,
   found: Level,
+  is_bound: Bool = false,
 }
 
 pub type History = Map<Text, List<Level>>
@@ -102,10 +103,14 @@ pub spec fn are_tested_by(materials: Set<Text>, results: [PastResult], test: Tes
     }
 }
 
-// Whether the result names one of these tests, and one of that test's analytes.
-pub spec fn counts_in(past: PastResult, tests: [Test]) -> Bool {
+// Whether the row names one of these tests and one of its analytes, and counts as `found` by that
+// analyte's detection limit.
+pub spec fn counts_as(row: PastResult, found: Level, tests: [Test]) -> Bool {
   any test in tests {
-    is_from(past, test) and any at in 0..test.analytes.size { measures(past, test, at) }
+    is_from(row, test) and any at, analyte in test.analytes {
+      measures(row, test, at)
+        and found == if not row.is_bound or row.found > analyte.detection { row.found } else { 0 }
+    }
   }
 }
 

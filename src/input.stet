@@ -144,8 +144,7 @@ pub fn Rows.next(edit self) -> Bool {
 }
 
 pub fn Rows.read<T: Csv + Owned>(self) -> T {
-  options = csv.RecordOptions { trim_cells: true, decimal_mark: @decimal_mark }
-  row = @reader.decode<T>(options) catch e { fail @problem("{e.column} {e.message}") }
+  row = @reader.decode<T>(@options()) catch e { fail @problem("{e.column} {e.message}") }
   for column in @mass_columns {
     if @reader.get(column) is some(cell) and may_be_thousands(cell.trim()) {
       fail @problem(
@@ -155,6 +154,17 @@ pub fn Rows.read<T: Csv + Owned>(self) -> T {
   }
 
   row
+}
+
+// Reads a number that's only part of a cell as if it were all of it, into T's one field.
+pub fn Rows.read_number<T: Csv + Owned>(self, column: Str, number: Str) -> T {
+  var reader = csv.reader(number, '|')
+  _ = reader.next() catch e { fail @problem("{e.kind.message()}") }
+  reader.decode<T>(@options()) catch e { fail @problem("{column} {e.message}") }
+}
+
+fn Rows.options(self) -> csv.RecordOptions {
+  csv.RecordOptions { trim_cells: true, decimal_mark: @decimal_mark }
 }
 
 // Checks a cell as a Name would. It keeps the key, which a long table shouldn't work out twice.

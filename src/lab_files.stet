@@ -8,7 +8,7 @@ import ./lab { Analyte, KindRule, Level, Limit, Margin, Mass, Method, Percent, P
 
 pub data Files { tests: File, analytes: File, kinds: File, limits: File, history: File }
 
-// `results` has the rows of history.csv.
+// `results` has the rows of history.csv, each with what it counts as.
 pub data Lab { tests: List<Test>, results: List<PastResult> }
 
 data TestRow {
@@ -194,64 +194,71 @@ fn read_history(file: File, edit tests: List<Test>) -> List<PastResult> {
   claim every test in tests { lab.is_complete(test) }
   claim if succeeds { has_history_of(file, result, tests) }
 
-  results = past_results(file)
+  var results = past_results(file)
+  for edit past in results { past.found = counted(file, tests, past) }
   for edit test in tests {
     test.history = history.highest(results, test)
     test.tested = history.tested_by(results, test)
   }
 
-  for past in results { check_names(file, tests, past) }
   results
 }
 
-// A result for an unknown test or analyte would otherwise be lost.
-fn check_names(file: File, tests: [Test], past: PastResult) {
-  claim if succeeds { history.counts_in(past, tests) }
+// Returns what the row counts as in every test. It fails for an unknown test or analyte, whose
+// result would otherwise be lost.
+fn counted(file: File, tests: [Test], past: PastResult) -> Level {
+  claim if succeeds { history.counts_as(past, result, tests) }
 
   row = Place { file, line: past.line }
   test = tests[find_test(row, tests, past.test)]
   analyte = find_analyte(row, test, past.analyte)
   prove history.measures(past, test, analyte)
+
+  // A bound above the detection limit means that the run couldn't see as low as it should have, so
+  // the material may hold that much.
+  if past.is_bound and past.found <= test.analytes[analyte].detection { 0 } else { past.found }
 }
 
-// Every row of the file counts toward some test, and each test has the highest of its results.
+// The results are the file's rows with what each counts as, and each test has the highest of them.
 pub spec fn has_history_of(file: File, results: [PastResult], tests: [Test]) -> Bool {
   past_results(file) returns rows
-    and rows == results
-    and (every test in tests { history.is_recorded(results, test) })
-    and every past in results { history.counts_in(past, tests) }
+    and rows.size == results.size
+    and (every at, row in rows {
+      results[at] == PastResult { ..row, found: results[at].found }
+        and history.counts_as(row, results[at].found, tests)
+    })
+    and every test in tests { history.is_recorded(results, test) }
 }
 
 pub fn past_results(file: File) -> List<PastResult> {
   var results = List<PastResult>(), rows = input.rows<HistoryRow>(file)
   while rows.next() {
     row = rows.read<HistoryRow>()
-    material = rows.name("material", row.material)
-    test = rows.name("test", row.test)
-    analyte = rows.name("analyte", row.analyte)
-    found: Level = if is_nothing_found(rows.place(), row.result_ppm) {
-      0
-    } else {
-      rows.read<MeasuredRow>().result_ppm
-    }
-
-    results.push(PastResult { line: rows.place().line, material, test, analyte, found })
+    results.push(PastResult {
+      line: rows.place().line,
+      material: rows.name("material", row.material),
+      test: rows.name("test", row.test),
+      analyte: rows.name("analyte", row.analyte),
+      found: number_in(rows, row.result_ppm),
+      is_bound: row.result_ppm.starts_with("<"),
+    })
   }
 
   results
 }
 
-// Labs report a result below the detection limit as ND, or in a form such as <5 or <LOQ.
+// Returns the number in a result such as 140 or <5, or 0 for one with none, such as ND or <LOQ.
 // Anything more after the < could be a second result, as in "<5 / 140".
-fn is_nothing_found(row: Place, reported: Str) -> Bool {
-  after = reported.strip_prefix("<") else return reported.equals_no_case_ascii("ND")
+fn number_in(rows: input.Rows, reported: Str) -> Level {
+  if reported.equals_no_case_ascii("ND") { return 0 }
+  after = reported.strip_prefix("<") else return rows.read<MeasuredRow>().result_ppm
   bound = unicode.trim(after)
-  is_word = not bound.is_empty() and bound.bytes.all(byte => byte.is_letter())
-  if not is_word and bound.replace(",", ".").to_float() is none {
-    fail row.problem("result_ppm must have just one number or word after its <")
+  if not bound.is_empty() and bound.bytes.all(byte => byte.is_letter()) { return 0 }
+  if bound.replace(",", ".").to_float() is none {
+    fail rows.problem("result_ppm must have just one number or word after its <")
   }
 
-  true
+  rows.read_number<MeasuredRow>("result_ppm", bound).result_ppm
 }
 
 fn find_test(row: Place, tests: [Test], name: Spelling) -> Size {

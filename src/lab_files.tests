@@ -132,7 +132,7 @@ test "a past result is found however the spaces in its names were typed" {
 }
 
 test "a result below detection counts as nothing found, and doesn't erase an earlier one" {
-  reported = each("ND", "nd", "<5", " < LOQ", "<0.005", "\"< 2,5\"", "<\u{a0}5")
+  reported = each("ND", "nd", "<2", " < LOQ", "<0.005", "\"< 2.5\"", "<\u{a0}2")
   lab = read(
     lab_with(history: "Red,Metals,Pb,60\nRed,Metals,Pb,{reported}\nRed,Metals,Cd,{reported}\n")
   )

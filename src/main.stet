@@ -56,7 +56,7 @@ fn sheets_for(files: lab_files.Files, job_table: File) -> Text {
     lab_files.past_results(files.history) returns results
       and planned.samples.size == planned_tests.size
       and every at, test in planned_tests {
-        plan.pools_no_likely_failure(results, test, planned_job, planned.samples[at])
+        plan.pools_no_likely_failure(results, planned_tests, test, planned_job, planned.samples[at])
       }
   }
 

@@ -78,9 +78,10 @@ pub spec fn is_true_to(test: Test, job: Job, member: Member) -> Bool {
 
 // The harm, in terms of the rows of history.csv: whichever row names a pooled material and one of
 // the test's analytes, its result is below the lab's share of that material's limit. The row may be
-// from any test.
+// from any of `tests`. It's only let off if it counts as nothing found in its own.
 pub spec fn pools_no_likely_failure(
   results: [PastResult],
+  tests: [Test],
   test: Test,
   job: Job,
   samples: [Sample],
@@ -88,17 +89,23 @@ pub spec fn pools_no_likely_failure(
   every sample in samples {
     sample.members.size == 1 or every member in sample.members {
       job.materials.get(member.material) is some(material)
-        and has_low_results(results, test, material)
+        and has_low_results(results, tests, test, material)
     }
   }
 }
 
-pub spec fn has_low_results(results: [PastResult], test: Test, material: Material) -> Bool {
+pub spec fn has_low_results(
+  results: [PastResult],
+  tests: [Test],
+  test: Test,
+  material: Material,
+) -> Bool {
   rule = test.kinds.get(key(material.kind)) else return false
   rule.limits.size == test.analytes.size and every past in results {
     every at, limit in rule.limits {
       if past.material.key == key(material.name) and history.measures(past, test, at) {
         past.found.units * 100 < limit.units * test.method.alone_percent
+          or history.counts_as(past, 0, tests)
       }
     }
   }

@@ -1,20 +1,12 @@
 # Notes
 
 ## Open questions
-The spec is a short brief. These are the choices that the lab should confirm.
-
-- **Is a material that several products share tested just once?** Assumed so: one name is one
-  material, and it may be collected from any of its products. A product whose materials all come
-  from others has no toy taken apart. Batches that must be tested apart need different names.
-- **What is a likely failure?** Assumed: a material with any past result at or above a share of its
-  limit, which the lab sets for each test. Results don't expire. A material with no past results may be pooled.
-- **Could a concentration be typed with a thousands mark?** Assumed not, since instruments report
-  three decimals. So `1.200` between commas, or `1,200` between semicolons, is 1.2 ppm, and a past
-  failure of 1200 that's typed so is missed. Refusing those would refuse a real `1.200` too.
-- **How much is kept for retests?** Assumed: one full sample of each member of each pool, so that
-  every pool could be retested at once. Nothing is kept for a material that is tested alone.
-- **Fewer tests, or fewer toys?** Assumed: fewer tests. A scarce paint is pooled even when its
-  reserve costs more toys.
+- **Should a pool_group of `khong`, with no accent, mean never pooled?** Assumed not, since the lab
+  said that `không` is matched as names are, and that any other text names a group. So the kinds
+  that have `khong`, or another mark such as `NA` or `0`, are pooled together.
+- **Should kinds and analytes that differ only by accents be refused, as materials are?** Assumed
+  not. So a job's `nhựa` isn't given a test that kinds.csv requires of `nhua`, if another test has
+  `nhựa`. And a result for `Chì` doesn't count in a test that measures `Chi`.
 
 ## Rules that must always hold
 1. Every material is in exactly one sample for each test that its kind requires.
@@ -35,6 +27,11 @@ The spec is a short brief. These are the choices that the lab should confirm.
     in the job with all its accents dropped, or the other way around.
 
 ## Other rules
+- One name is one material. If products share it, it's tested once, and a product whose materials all
+  come from others has no toy taken apart. Batches that must be tested apart need different names.
+- Past results don't expire, and a material with none may be pooled.
+- Fewer tests come before fewer toys, so a scarce paint is pooled even when its reserve costs more
+  toys. Nothing is kept back of a material that is tested alone.
 - A past result of `<` and then one word counts as nothing found. A number after `<` is read like any
   other ppm in its file, and refused where that would be. With more than one number or word, as in
   `<5 / 140` or `<5 ppm`, the result is refused.

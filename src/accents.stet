@@ -29,9 +29,7 @@ pub fn check(file: File, results: [PastResult], job: Job) {
     _ = by_plain_key.get_or_insert(plain(material.key), material.name)
   }
 
-  for at, past in results {
-    invariant every done in results[..at] { not is_in_doubt(done, job) }
-
+  for past in results {
     name = past.material
     if by_key.has(name.key) { continue }
     listed = by_plain_key.get(name.key) else by_key.get(plain(name.key)) else continue

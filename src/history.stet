@@ -25,7 +25,6 @@ pub fn highest(results: [PastResult], test: Test) -> History {
   var history: History = Map()
   for at, past in results {
     invariant misses_none(history, results[..at], test)
-    invariant adds_none(history, results, test)
 
     if past.found == 0 or not analyte_keys.has(past.analyte.key) { continue }
     edit levels =

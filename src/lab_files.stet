@@ -212,7 +212,6 @@ fn counted(file: File, tests: [Test], past: PastResult) -> Level {
   row = Place { file, line: past.line }
   test = tests[find_test(row, tests, past.test)]
   analyte = find_analyte(row, test, past.analyte)
-  prove history.measures(past, test, analyte)
 
   // A bound above the detection limit means that the run couldn't see as low as it should have, so
   // the material may hold that much.

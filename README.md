@@ -87,13 +87,13 @@ Past results:
 - If any row that was read from history.csv has a result at or above `alone_percent` of its
   material's limit for that analyte in a test, that material isn't pooled in that test, whichever
   test the row is from.
-- In that rule and the next two, `<N` is a result of N if N is above the detection limit of the row's
-  own test and analyte, and otherwise of 0.
 - The highest of those rows is the one that counts, in whatever order they come. A row for an unknown
   test or analyte gives no plan.
 - For every analyte, the highest past results of a pool's members don't add up to a retest.
-- No plan is printed while a row's material isn't in the job, but differs from one that is only in
-  that one of the two names has no accents. The check on accents refuses no other row.
+- In those rules, `<N` counts as N if N is above the detection limit of the row's own test and
+  analyte, and otherwise as 0.
+- No plan is printed while a row's material isn't in the job, and its name is one in the job with all
+  the accents dropped, or the other way around. The check on accents refuses nothing else.
 
 Masses and waste:
 - What is collected of a material equals its portions plus its reserves, and what is taken from a
@@ -114,8 +114,9 @@ The main claims are in src/plan.stet, src/pool.stet, src/lab_files.stet and src/
 
 ## What's only tested
 - Reading the tables' rows and numbers, including `ND`, the number in `<5` and the marks for a kind
-  that's never pooled. So are which spellings match, dropping accents, which row and names a refusal
-  gives, and refusing the other mistakes that NOTES.md lists.
+  that's never pooled.
+- Which spellings match, dropping accents, which row and names a refusal gives, and refusing the other
+  mistakes that NOTES.md lists.
 - Printing. test/audit.py runs the program on random jobs, with repeated past results and retyped
   names. It checks every number, remark and heading of the sheets against the input tables.
 - That tests are saved. Without past results, the number of samples matched the fewest possible on
@@ -123,4 +124,4 @@ The main claims are in src/plan.stet, src/pool.stet, src/lab_files.stet and src/
 - That the total of toys is small. It matched the fewest possible on 200 small jobs, but on others
   it's sometimes more.
 - Speed, which was measured by hand. 3,000 materials in 500 products take about a second, and 10,000
-  in 2,000 about ten.
+  in 2,000 about ten. A history of 500,000 rows takes about a second.

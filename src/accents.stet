@@ -5,8 +5,8 @@ import ./history { PastResult }
 import ./input { File, Place, key }
 import ./job { Job }
 
-// Nobody can be sure whether such a row is for the job's material, so it's neither counted nor
-// skipped.
+// Fails at the first row that's in doubt. Nobody can be sure whether it's for the job's material,
+// so it can be neither counted nor skipped.
 pub fn check(file: File, results: [PastResult], job: Job) {
   claim fails == any past in results { is_in_doubt(past, job) }
 

@@ -1,14 +1,20 @@
 # Notes
 
 ## Open questions
-- **Should a pool_group of `khong`, with no accent, mean never pooled?** Assumed not, since the lab
-  said that `không` is matched as names are, and that any other text names a group. So the kinds
-  that have `khong`, or another mark such as `NA` or `0`, are pooled together.
-- **Should kinds and analytes that differ only by accents be refused, as materials are?** Assumed
-  not. So a job's `nhựa` isn't given a test that kinds.csv requires of `nhua`, if another test has
-  `nhựa`. And a result for `Chì` doesn't count in a test that measures `Chi`.
+- **Should a high pool be questioned when all its members then pass alone?** Assumed not, since one
+  sample that clears a material is enough. So a pool of two that reads 500 ppm, followed by two
+  retests that read `ND`, gives two passes and no warning.
+- **Should a reading such as `1.200` between commas be refused?** Assumed not, since readings are
+  written like past results. It's read as 1.2 ppm, so it passes a material even if 1200 was meant.
+- **Is `reserve` right for a material that the plan had alone, but the bench pooled?** Assumed so,
+  since the source goes by the samples in the results. But the plan kept nothing back of it.
+- **Should the form guard names that a spreadsheet would change?** Assumed not, so names are spelled
+  as in the lab's own tables. A spreadsheet may run `=A1` as a formula, or save `007` as `7`. A name
+  that comes back changed is refused, unless it has become another of the job's names.
 
 ## Rules that must always hold
+In a plan, and in its form:
+
 1. Every material is in exactly one sample for each test that its kind requires.
 2. A pool holds only kinds that the lab allows together for that test. A kind that's marked as
    never pooled is always tested alone.
@@ -25,6 +31,15 @@
 10. No requested toy could be left out.
 11. No plan is printed while history.csv has a material that isn't in the job, and whose name is one
     in the job with all its accents dropped, or the other way around.
+
+In the verdicts:
+
+12. A material passes a test only if, for every analyte, some sample shows it within its limit, even
+    if all that the sample held came from it.
+13. A product passes only if all its materials pass every required test.
+14. No added sample cancels a failure.
+15. With the plan's samples and masses, plain readings at or below the sheet's figures pass everything.
+16. Tables that would get no plan get no form and no verdicts.
 
 ## Other rules
 - One name is one material. If products share it, it's tested once, and a product whose materials all
@@ -59,3 +74,11 @@
 - The toys are chosen for a small total, with every product's toys counting the same. One material
   may be collected from several products.
 - A test that none of the job's materials need is in the summary, but has no weighing sheet.
+- The form's lines end in LF, and a cell has quotes only if it needs them.
+- A sample's name matches as other names do, so `1b` and `1B` are one sample, but `1` and `01` are two.
+  It can't be blank. A cell of the results that has only spaces or invisible characters is blank.
+- `>` needs a number after it, so `>LOQ` is refused. history.csv takes no `>` at all.
+- A row of the results that has no value yet still counts: as a member of its pool, as a repeat, and as
+  a sample that its material is waiting for.
+- A refusal of the results gives the first row that's wrong in itself or beside the rows above it. If
+  there is none, it gives the first reading whose sample has no members or a blank mass.

@@ -44,7 +44,12 @@ most four. Don't mark thousands: between commas, `1.200` ppm is read as 1.2. Nam
 their case. Other columns are ignored, but no two may have the same name.
 
 A kind has no group if its pool_group is blank, has no letter or digit in it (such as `-`), or is
-`none`, `no`, `n/a` or `không`. Any other text names a group.
+`none`, `no`, `n/a`, `NA`, `không` or `khong`. Any other text names a group, even `0`.
+
+**Spell each kind and analyte with the same accents everywhere.** Those that differ by accents are
+different, and nothing warns of it. If kinds.csv has `nhua` for one test and `nhựa` for another, a
+material of either kind gets only one of the two. A past result for `Chì` doesn't count in a test
+that measures `Chi`.
 
 ## How it pools
 The members of a pool give equal portions of one sample. For each analyte,

@@ -33,7 +33,7 @@ pub data Analyte { name: Text, detection: Limit }
 // The key of a group's name. It's never one of the ways in which a lab says that there is no group.
 pub type PoolGroup = Text where is_group_name(it)
 
-const words_for_no_group: [Str] = ["none", "no", "n/a", "không"]
+const words_for_no_group: [Str] = ["none", "no", "n/a", "na", "không", "khong"]
 
 fn is_group_name(key: Str) -> Bool {
   key.chars.any(c => unicode.is_letter(c) or unicode.is_digit(c))

@@ -341,7 +341,7 @@ test "symbols name a group only with a letter or a digit among them" (drawn: Lis
 }
 
 test "a word for no group keeps a kind alone however it's typed, unless it's part of a name" {
-  word = each("none", "no", "n/a", "không")
+  word = each("none", "no", "n/a", "na", "không", "khong")
   cased: Text = each(Text(word), unicode.upper(word))
   space = each("", " ", "\u{a0}", "\u{200b}")
   typed = "{space}{each(unicode.nfc(cased), unicode.nfd(cased))}{space}"

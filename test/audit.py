@@ -17,7 +17,7 @@ from fractions import Fraction
 
 KINDS = ["Sơn", "mực in", "PVC", "ABS", "thủy tinh"]
 NOTHING_FOUND = ["ND", "nd", "<LOQ"]
-NEVER_POOLED = ["", "-", "(?)", "none", "no", "n/a", "không"]
+NEVER_POOLED = ["", "-", "(?)", "none", "no", "n/a", "NA", "không", "khong"]
 OTHER_SPELLINGS = [("ủy", "uỷ"), ("òa", "oà"), ("đ", "\u00f0"), ("-", "\u2013")]
 MG_STEP, PPM_STEP = Fraction(1, 10), Fraction(1, 10_000)
 BLANK = "_" * 10

@@ -84,7 +84,7 @@ pub type Rows {
 
 // Fails unless the header has a column for each field of T. Other columns are ignored.
 pub fn rows<T: Csv>(file: File) -> Rows {
-  separator = separator_of(file.text, csv.column_names<T>())
+  separator = separator_of<T>(file)
   var reader = csv.named_reader(file.text, separator) catch e { fail malformed(file, e) }
   check_quotes(Place { file, line: reader.line }, reader.names, separator)
   reader.rename_columns(name => key(name)) catch e { fail malformed(file, e) }
@@ -105,15 +105,16 @@ pub fn rows<T: Csv>(file: File) -> Rows {
 
 const separators: [csv.Separator] = [',', ';', '\t', '|']
 
-// Returns the separator that puts these columns in the header. If none does, the table will be
+// Returns the separator that puts T's columns in the header. If none does, the table will be
 // refused, and a guess helps to say why.
-fn separator_of(text: Str, columns: [Text]) -> csv.Separator {
+pub fn separator_of<T: Csv>(file: File) -> csv.Separator {
+  columns = csv.column_names<T>()
   for separator in separators {
-    reader = csv.named_reader(text, separator) catch _ { continue }
+    reader = csv.named_reader(file.text, separator) catch _ { continue }
     if columns.all(column => reader.names.any(name => key(name) == column)) { return separator }
   }
 
-  csv.guess_separator(text)
+  csv.guess_separator(file.text)
 }
 
 fn malformed(file: File, error: csv.ParseError) -> Problem {

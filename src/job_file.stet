@@ -47,6 +47,8 @@ pub fn read(file: File, tests: [Test]) -> Job {
   Job { products, materials: materials.map((_, listed) => listed.material()) }
 }
 
+pub fn separator(file: File) -> csv.Separator { input.separator_of<JobRow>(file) }
+
 fn Listed.material(self) -> Material {
   sources = @per_toy.map((product, per_toy) => Source { product, per_toy })
   Material {

@@ -1,11 +1,12 @@
-// toypool LAB JOB
+// toypool LAB JOB [--form]
 //
-// Reads the lab's tables and a job's materials, and prints a plan of pooled samples.
+// Reads the lab's tables and a job's materials, and prints a plan of pooled samples or its form.
 
 import cli
 import io
 import system
 import ./accents
+import ./form
 import ./input { File, Problem }
 import ./job_file
 import ./lab_files
@@ -16,9 +17,13 @@ import ./report
 data Options {
   lab: cli.File,  // a folder with tests.csv, analytes.csv, kinds.csv, limits.csv and history.csv
   job: cli.File,  // a CSV file with the columns product, material, kind and mg_per_toy
+  form: Bool,     // print only a table in which to fill in the masses and readings
 }
 
 Options is cli.Cli { lab as "LAB", job as "JOB" }
+
+// What the command line asks for.
+type Output = plan | form
 
 fn read_file(path: Path, name: Str) -> File {
   text = io.read_text(path) catch e {
@@ -38,7 +43,7 @@ fn read_table(lab: cli.File, name: Str) -> File {
   read_file("{lab.path()}/{name}", "{lab.text().trim_suffix("/")}/{name}")
 }
 
-fn planned_sheets(options: Options) -> Text {
+fn requested_sheets(options: Options) -> Text {
   files = lab_files.Files {
     tests: read_table(options.lab, "tests.csv"),
     analytes: read_table(options.lab, "analytes.csv"),
@@ -47,10 +52,11 @@ fn planned_sheets(options: Options) -> Text {
     history: read_table(options.lab, "history.csv"),
   }
 
-  sheets_for(files, read_file(options.job.path(), options.job.text()))
+  job_table = read_file(options.job.path(), options.job.text())
+  sheets_for(files, job_table, if options.form { :form } else { :plan })
 }
 
-fn sheets_for(files: lab_files.Files, job_table: File) -> Text {
+fn sheets_for(files: lab_files.Files, job_table: File, output: Output = :plan) -> Text {
   // No plan is written out that pools a material against a row of history.csv.
   claim before report.text(planned_tests, planned_job, planned) {
     lab_files.past_results(files.history) returns results
@@ -69,16 +75,22 @@ fn sheets_for(files: lab_files.Files, job_table: File) -> Text {
   lab = lab_files.read(files)
   job = job_file.read(job_table, lab.tests)
   accents.check(files.history, lab.results, job)
-  report.text(lab.tests, job, plan.make(lab.tests, job))
+  match output {
+    :plan => report.text(lab.tests, job, plan.make(lab.tests, job))
+    :form => form.text(lab.tests, job, plan.make(lab.tests, job), job_file.separator(job_table))
+  }
 }
 
 fn main() -> u8 {
   options = cli.read<Options>("toypool") catch e { return cli.report(e) }
-  sheets = planned_sheets(options) catch problem {
+  sheets = requested_sheets(options) catch problem {
     return io.report(1, "toypool: {system.unquoted_line("{problem}")}")
   }
 
-  io.write_stdout(sheets) catch e { return io.report(3, "toypool: the plan is incomplete: {e}") }
+  io.write_stdout(sheets) catch e {
+    what = if options.form { "form" } else { "plan" }
+    return io.report(3, "toypool: the {what} is incomplete: {e}")
+  }
 
   0
 }

@@ -74,7 +74,7 @@ test "a plan that couldn't be written isn't taken for a whole one" with scenario
 test "the command line" with scenarios {
   with_example(() => {
     expect run_command("lab").exit_code == 2
-    expect run_command("--help").stdout.starts_with("usage: toypool LAB JOB")
+    expect run_command("--help").stdout.starts_with("usage: toypool [options] LAB JOB")
   })
 }
 
@@ -245,9 +245,7 @@ fn Tables.file(self, name: Str, header: Str, rows: Str) -> File {
   File { name, text: if @has_semicolons { text.replace(",", ";").replace(".", ",") } else { text } }
 }
 
-// A line for each sample on the weighing sheets, with its members and their remarks, or the
-// refusal.
-fn Tables.samples(self) -> List<Text> {
+fn Tables.printed(self, output: Output) -> Text {
   method = "sample_mg,min_portion_mg,max_pool,margin_percent,alone_percent"
   files = lab_files.Files {
     tests: @file("tests.csv", "test,{method}", @tests),
@@ -258,13 +256,13 @@ fn Tables.samples(self) -> List<Text> {
   }
 
   job_rows = @materials.map(material => "Xe đua,{material},200").join("\n")
-  sheets = sheets_for(
-    files,
-    @file("job.csv", "product,material,kind,mg_per_toy", job_rows),
-  ) catch problem {
-    return ["{problem}"]
-  }
+  sheets_for(files, @file("job.csv", "product,material,kind,mg_per_toy", job_rows), output)
+}
 
+// A line for each sample on the weighing sheets, with its members and their remarks, or the
+// refusal.
+fn Tables.samples(self) -> List<Text> {
+  sheets = @printed(:plan) catch problem { return ["{problem}"] }
   sheets.split_text("\n\n").filter(block => block.contains("Weigh mg")).map(block => outline(block))
 }
 
@@ -482,4 +480,124 @@ test "<1,000 between commas is refused, as 1,000 is" {
 
   expect tables.samples()
     == ["history.csv, line 2: result_ppm must be a number with at most 4 decimal places"]
+}
+
+// ## The form
+
+fn metals_and_phthalates() -> Tables {
+  Tables {
+    tests: "Metals,100,10,5,20,50\nPhthalates,50,10,3,20,50",
+    analytes: "Metals,Pb,10\nMetals,Cd,14\nPhthalates,DEHP,50",
+    kinds: """
+      Metals,paint,coatings
+      Metals,ink,coatings
+      Metals,PVC,plastics
+      Metals,steel,
+      Phthalates,paint,coatings
+      Phthalates,PVC,plastics
+      """,
+    limits: """
+      Metals,Pb,paint,90
+      Metals,Cd,paint,75
+      Metals,Pb,ink,100
+      Metals,Cd,ink,100
+      Metals,Pb,PVC,100
+      Metals,Cd,PVC,100
+      Metals,Pb,steel,100
+      Metals,Cd,steel,100
+      Phthalates,DEHP,paint,1000
+      Phthalates,DEHP,PVC,1000
+      """,
+  }
+}
+
+test "the form has the sheets' samples, with a row for each member and then each analyte" {
+  tables = Tables {
+    ..metals_and_phthalates(),
+    history: "Sơn vàng,Metals,Pb,140",
+    materials: ["Sơn vàng,paint", "\"Sơn đỏ, bóng\",paint", "Mực đen,ink", "Trục thép,steel"],
+  }
+
+  expect tables.printed(:form) == """
+    \u{feff}test,sample,material,weighed_mg,analyte,reading_ppm
+    Metals,1,"Sơn đỏ, bóng",,,
+    Metals,1,Mực đen,,,
+    Metals,1,,,Pb,
+    Metals,1,,,Cd,
+    Metals,2,Sơn vàng,,,
+    Metals,2,,,Pb,
+    Metals,2,,,Cd,
+    Metals,3,Trục thép,,,
+    Metals,3,,,Pb,
+    Metals,3,,,Cd,
+    Phthalates,1,Sơn vàng,,,
+    Phthalates,1,"Sơn đỏ, bóng",,,
+    Phthalates,1,,,DEHP,
+
+    """
+}
+
+test "the form has the job's separator, and pools the group 0 but not khong or NA" with scenarios {
+  with_example(() => {
+    write_file("lab/tests.csv", "{example_table("lab/tests.csv").lines()[0]}\nLead,100,10,5,20,50")
+    write_file("lab/analytes.csv", "test,analyte,detection_ppm\nLead,Pb,10")
+    write_file(
+      "lab/kinds.csv",
+      "test,kind,pool_group\nLead,steel,khong\nLead,zinc,NA\nLead,paint,0",
+    )
+    write_file(
+      "lab/limits.csv",
+      "test,analyte,kind,limit_ppm\nLead,Pb,steel,90\nLead,Pb,zinc,90\nLead,Pb,paint,90",
+    )
+    write_file("lab/history.csv", "material,test,analyte,result_ppm\n")
+    job = """
+      product;material;kind;mg_per_toy
+      Xe đua;Trục;steel;3500
+      Xe đua;Ốc;steel;800
+      Xe đua;Vỏ;zinc;9000
+      Xe đua;Gầm;zinc;7000
+      Xe đua;Sơn đỏ;paint;120
+      Xe đua;Sơn trắng;paint;30,5
+      """
+    blank_form = """
+      \u{feff}test;sample;material;weighed_mg;analyte;reading_ppm
+      Lead;1;Sơn đỏ;;;
+      Lead;1;Sơn trắng;;;
+      Lead;1;;;Pb;
+      Lead;2;Trục;;;
+      Lead;2;;;Pb;
+      Lead;3;Ốc;;;
+      Lead;3;;;Pb;
+      Lead;4;Vỏ;;;
+      Lead;4;;;Pb;
+      Lead;5;Gầm;;;
+      Lead;5;;;Pb;
+
+      """
+    for (separator, mark) in [(";", ","), (",", "."), ("\t", "."), ("|", ".")] {
+      write_file("job.csv", job.replace(",", mark).replace(";", separator))
+      expect run_command("lab job.csv --form")
+        == CommandResult { stdout: blank_form.replace(";", separator) }
+    }
+  })
+}
+
+test "tables that get no plan get no form" {
+  tables = each(
+    Tables { limits: "" },
+    Tables { history: "Sơn đỏ,Lead,Hg,5" },
+    Tables { history: "Son do,Lead,Pb,500" },
+    Tables { materials: ["Gỗ,wood"] },
+  )
+  printed = tables.printed(:form) catch problem { "refused: {problem}" }
+  expect printed == "refused: {tables.samples()[0]}"
+}
+
+test "a form that couldn't be written isn't taken for a whole one" with scenarios {
+  with_example(() => {
+    command = start_command("lab job.csv --form")
+    command.close_output()
+    expect command.wait_for_exit(10s) == 3
+    expect command.stderr().starts_with("toypool: the form is incomplete: ")
+  })
 }

@@ -67,9 +67,14 @@ fn product_block(product: Str, toys: Int, rows: [List<Text>]) -> Text {
   "{name}: {counted(toys, "toy")}\n" + indented_table(header + rows, [:left, :right, :right])
 }
 
+// A test's samples are numbered from 1 in this order, which puts the pools first.
+pub fn in_sheet_order(samples: [Sample]) -> List<Sample> {
+  samples.sorted_by(sample => not sample.is_pool())
+}
+
 fn weighing_sheet(test: Test, job: Job, samples: [Sample]) -> Text {
-  pools_first = samples.sorted_by(sample => not sample.is_pool())
-  blocks = List.filled_by(samples.size, at => sample_block(test, job, at + 1, pools_first[at]))
+  ordered = in_sheet_order(samples)
+  blocks = List.filled_by(samples.size, at => sample_block(test, job, at + 1, ordered[at]))
   heading("Weighing sheet: {test.name}") + blocks.join("\n")
 }
 

@@ -1,7 +1,7 @@
 // Reads the lab's standing tables, and checks that they agree with each other.
 
 import csv { Csv }
-import unicode
+import ./bound
 import ./history { PastResult }
 import ./input { File, Name, Place, Spelling, key }
 import ./lab { Analyte, KindRule, Level, Limit, Margin, Mass, Method, Percent, PoolSize, Test }
@@ -238,7 +238,8 @@ pub fn past_results(file: File) -> List<PastResult> {
       material: rows.name("material", row.material),
       test: rows.name("test", row.test),
       analyte: rows.name("analyte", row.analyte),
-      found: number_in(rows, row.result_ppm),
+      found: bound.upper(rows, "result_ppm", row.result_ppm)
+        else rows.read<MeasuredRow>().result_ppm,
       is_bound: row.result_ppm.starts_with("<"),
     })
   }
@@ -246,26 +247,12 @@ pub fn past_results(file: File) -> List<PastResult> {
   results
 }
 
-// Returns the number in a result such as 140 or <5, or 0 for one with none, such as ND or <LOQ.
-// Anything more after the < could be a second result, as in "<5 / 140".
-fn number_in(rows: input.Rows, reported: Str) -> Level {
-  if reported.equals_no_case_ascii("ND") { return 0 }
-  after = reported.strip_prefix("<") else return rows.read<MeasuredRow>().result_ppm
-  bound = unicode.trim(after)
-  if not bound.is_empty() and bound.bytes.all(byte => byte.is_letter()) { return 0 }
-  if bound.replace(",", ".").to_float() is none {
-    fail rows.problem("result_ppm must have just one number or word after its <")
-  }
-
-  rows.read_number<MeasuredRow>("result_ppm", bound).result_ppm
-}
-
-fn find_test(row: Place, tests: [Test], name: Spelling) -> Size {
+pub fn find_test(row: Place, tests: [Test], name: Spelling) -> Size {
   tests.find_where(test => key(test.name) == name.key)
     else fail row.problem("tests.csv has no test {name.typed}")
 }
 
-fn find_analyte(row: Place, test: Test, name: Spelling) -> Size {
+pub fn find_analyte(row: Place, test: Test, name: Spelling) -> Size {
   test.analytes.find_where(analyte => key(analyte.name) == name.key)
     else fail row.problem("analytes.csv has no analyte {name.typed} for {test.name}")
 }

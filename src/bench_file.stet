@@ -1,0 +1,114 @@
+// Reads the form once the bench has filled it in. Its rows may come in any order.
+
+import csv { Csv }
+import ./bench { Portion, Reading, Run }
+import ./bound
+import ./form
+import ./input { File, Place, Rows, Spelling, key }
+import ./job { Job }
+import ./lab { Level, Mass, Test }
+import ./lab_files { find_analyte, find_test }
+
+data MassCell { weighed_mg: Mass }
+data ReadingCell { reading_ppm: Level }
+
+MassCell is Csv
+ReadingCell is Csv
+
+// A sample as the rows so far describe it. `analytes` has those with a row, even a blank one.
+type Listed { run: Run, analytes: Set<Size> = Set(), first_reading_line: Size? = none }
+
+// Returns a list for each test, with its samples in the order that they first appear.
+pub fn read(file: File, tests: [Test], job: Job) -> List<List<Run>> {
+  var positions = Map<Text, Size>()
+  for at, material in job.materials { positions[material.key] = at }
+
+  var samples = List.filled(tests.size, Map<Text, Listed>()), rows = input.rows<form.Row>(file)
+  while rows.next() {
+    row = rows.read<form.Row>()
+    test_at = find_test(rows.place(), tests, rows.name("test", row.test))
+    name = rows.name("sample", row.sample)
+    edit listed = samples[test_at].get_or_insert_by(name.key, () => Listed(name.typed))
+    (material, analyte) = (Spelling(row.material), Spelling(row.analyte))
+    if material.key.is_empty() == analyte.key.is_empty() {
+      fail rows.problem("a row must have either a material or an analyte")
+    }
+
+    if analyte.key.is_empty() {
+      if is_filled(row.reading_ppm) { fail rows.problem("a material's row can't have reading_ppm") }
+      at = positions.get(material.key)
+        else fail rows.problem("the job has no material {material.typed}")
+      portion = Portion { material: at, mass: mass_in(rows, row.weighed_mg) }
+      listed.add_portion(rows.place(), tests[test_at], job, portion)
+    } else {
+      if is_filled(row.weighed_mg) { fail rows.problem("an analyte's row can't have weighed_mg") }
+      at = find_analyte(rows.place(), tests[test_at], analyte)
+      listed.add_analyte(rows.place(), tests[test_at], at, reading_in(rows, row.reading_ppm))
+    }
+  }
+
+  early = samples.flat_map(of_test => of_test.filter_map((_, listed) => listed.early_reading()))
+  if early.min_by(((line, _)) => line) is some((line, message)) {
+    fail Place { file, line }.problem(message)
+  }
+
+  samples.map(of_test => of_test.map((_, listed) => listed.run))
+}
+
+fn is_filled(cell: Str) -> Bool { not key(cell).is_empty() }
+
+fn mass_in(rows: Rows, cell: Str) -> Mass? {
+  if is_filled(cell) { rows.read<MassCell>().weighed_mg } else { none }
+}
+
+fn reading_in(rows: Rows, cell: Str) -> Reading? {
+  if not is_filled(cell) { return none }
+  if bound.upper(rows, "reading_ppm", cell) is some(number) { return :below(number) }
+  if bound.lower(rows, "reading_ppm", cell) is some(number) { return :above(number) }
+  :exactly(rows.read<ReadingCell>().reading_ppm)
+}
+
+fn Listed.new(name: Str) -> Listed { Listed { run: Run { name, portions: [], readings: Map() } } }
+
+fn Listed.add_portion(edit self, row: Place, test: Test, job: Job, portion: Portion) {
+  material = job.materials[portion.material]
+  rule = test.kinds.get(material.kind_key)
+    else fail row.problem("{test.name} isn't required of {material.name}")
+  if @run.has(portion.material) {
+    fail row.problem("{material.name} is listed twice in sample {@run.name}")
+  }
+
+  if @run.portions.size == test.method.max_pool {
+    fail row.problem("sample {@run.name} has more members than the max_pool of {test.name}")
+  }
+
+  if @run.portions.first() is some(first) {
+    other = job.materials[first.material]
+    if rule.group is none or rule.group != test.kinds.get(other.kind_key)?.group {
+      fail row.problem("{material.name} can't be pooled with {other.name} for {test.name}")
+    }
+  }
+
+  @run.portions.push(portion)
+}
+
+fn Listed.add_analyte(edit self, row: Place, test: Test, analyte: Size, reading: Reading?) {
+  if @analytes.has(analyte) {
+    fail row.problem("{test.analytes[analyte].name} is listed twice in sample {@run.name}")
+  }
+
+  @analytes.add(analyte)
+  @run.readings[analyte] = reading else return
+  if @first_reading_line is none { @first_reading_line = row.line }
+}
+
+// Returns the line and the message if the sample was read before it was fully weighed.
+fn Listed.early_reading(self) -> (Size, Text)? {
+  line = try @first_reading_line
+  if @run.portions.is_empty() {
+    return (line, "sample {@run.name} has a reading but no members")
+  }
+
+  if @run.portions.all(portion => portion.mass is not none) { return none }
+  (line, "sample {@run.name} has a reading but a blank weighed_mg")
+}

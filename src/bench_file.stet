@@ -16,7 +16,13 @@ MassCell is Csv
 ReadingCell is Csv
 
 // A sample as the rows so far describe it. `analytes` has those with a row, even a blank one.
-type Listed { run: Run, analytes: Set<Size> = Set(), first_reading_line: Size? = none }
+type Listed {
+  name: Text,
+  portions: List<Portion> = [],
+  analytes: Set<Size> = Set(),
+  readings: Map<Size, Reading> = Map(),
+  first_reading_line: Size? = none,
+}
 
 // Returns a list for each test, with its samples in the order that they first appear.
 pub fn read(file: File, tests: [Test], job: Job) -> List<List<Run>> {
@@ -28,7 +34,7 @@ pub fn read(file: File, tests: [Test], job: Job) -> List<List<Run>> {
     row = rows.read<form.Row>()
     test_at = find_test(rows.place(), tests, rows.name("test", row.test))
     name = rows.name("sample", row.sample)
-    edit listed = samples[test_at].get_or_insert_by(name.key, () => Listed(name.typed))
+    edit listed = samples[test_at].get_or_insert_by(name.key, () => Listed { name: name.typed })
     (material, analyte) = (Spelling(row.material), Spelling(row.analyte))
     if material.key.is_empty() == analyte.key.is_empty() {
       fail rows.problem("a row must have either a material or an analyte")
@@ -52,7 +58,7 @@ pub fn read(file: File, tests: [Test], job: Job) -> List<List<Run>> {
     fail Place { file, line }.problem(message)
   }
 
-  samples.map(of_test => of_test.map((_, listed) => listed.run))
+  samples.map(of_test => of_test.map((_, listed) => listed.run()))
 }
 
 fn is_filled(cell: Str) -> Bool { not key(cell).is_empty() }
@@ -68,47 +74,47 @@ fn reading_in(rows: Rows, cell: Str) -> Reading? {
   :exactly(rows.read<ReadingCell>().reading_ppm)
 }
 
-fn Listed.new(name: Str) -> Listed { Listed { run: Run { name, portions: [], readings: Map() } } }
-
 fn Listed.add_portion(edit self, row: Place, test: Test, job: Job, portion: Portion) {
   material = job.materials[portion.material]
   rule = test.kinds.get(material.kind_key)
     else fail row.problem("{test.name} isn't required of {material.name}")
-  if @run.has(portion.material) {
-    fail row.problem("{material.name} is listed twice in sample {@run.name}")
+  if @portions.any(other => other.material == portion.material) {
+    fail row.problem("{material.name} is listed twice in sample {@name}")
   }
 
-  if @run.portions.size == test.method.max_pool {
-    fail row.problem("sample {@run.name} has more members than the max_pool of {test.name}")
+  if @portions.size == test.method.max_pool {
+    fail row.problem("sample {@name} has more members than the max_pool of {test.name}")
   }
 
-  if @run.portions.first() is some(first) {
+  if @portions.first() is some(first) {
     other = job.materials[first.material]
     if rule.group is none or rule.group != test.kinds.get(other.kind_key)?.group {
       fail row.problem("{material.name} can't be pooled with {other.name} for {test.name}")
     }
   }
 
-  @run.portions.push(portion)
+  @portions.push(portion)
 }
 
 fn Listed.add_analyte(edit self, row: Place, test: Test, analyte: Size, reading: Reading?) {
   if @analytes.has(analyte) {
-    fail row.problem("{test.analytes[analyte].name} is listed twice in sample {@run.name}")
+    fail row.problem("{test.analytes[analyte].name} is listed twice in sample {@name}")
   }
 
   @analytes.add(analyte)
-  @run.readings[analyte] = reading else return
+  @readings[analyte] = reading else return
   if @first_reading_line is none { @first_reading_line = row.line }
 }
 
 // Returns the line and the message if the sample was read before it was fully weighed.
 fn Listed.early_reading(self) -> (Size, Text)? {
   line = try @first_reading_line
-  if @run.portions.is_empty() {
-    return (line, "sample {@run.name} has a reading but no members")
-  }
+  if @portions.is_empty() { return (line, "sample {@name} has a reading but no members") }
 
-  if @run.portions.all(portion => portion.mass is not none) { return none }
-  (line, "sample {@run.name} has a reading but a blank weighed_mg")
+  if @portions.all(portion => portion.mass is not none) { return none }
+  (line, "sample {@name} has a reading but a blank weighed_mg")
+}
+
+fn Listed.run(self) -> Run {
+  Run { name: @name, portions: @portions, readings: @readings }
 }

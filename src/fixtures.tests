@@ -1,5 +1,6 @@
 // Values that the tests of several modules start from.
 
+import ./bench { Portion, Reading, Run }
 import ./job { Job, Material, Source }
 import ./lab { Analyte, KindRule, Level, Limit, Mass, Method, PoolGroup, Test }
 import ./pool { Member }
@@ -44,5 +45,16 @@ pub fn job_of(product_count: Size, sources: [List<(Size, Mass)>]) -> Job {
       kind_key: "paint",
       sources: sources[at].map(((product, per_toy)) => Source { product, per_toy }),
     }),
+  }
+}
+
+// A sample with these materials and masses, and a reading or none for each analyte.
+pub fn run_of(portions: [(Size, Mass)], readings: [Reading?], name: Str = "1") -> Run {
+  var read = Map<Size, Reading>()
+  for analyte, reading in readings { read[analyte] = reading else continue }
+  Run {
+    name,
+    portions: portions.map(((material, mass)) => Portion { material, mass }),
+    readings: read,
   }
 }

@@ -13,6 +13,10 @@ pub type Sources = List<Source>
 // `key` and `kind_key` are the names as the lab's tables look them up.
 pub data Material { name: Text, key: Text, kind: Text, kind_key: Text, sources: Sources }
 
+pub fn Material.is_in(self, product: Size) -> Bool {
+  @sources.any(source => source.product == product)
+}
+
 pub spec fn has_keys(material: Material) -> Bool {
   material.key == key(material.name) and material.kind_key == key(material.kind)
 }

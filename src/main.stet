@@ -1,29 +1,34 @@
-// toypool LAB JOB [--form]
+// toypool LAB JOB [--form | --results FILE]
 //
-// Reads the lab's tables and a job's materials, and prints a plan of pooled samples or its form.
+// Reads the lab's tables and a job's materials, and prints a plan of pooled samples, the form for
+// its masses and readings, or the verdicts from a form that has been filled in.
 
 import cli
 import io
 import system
 import ./accents
+import ./bench_file
 import ./form
 import ./input { File, Problem }
 import ./job_file
 import ./lab_files
 import ./plan
 import ./report
+import ./verdict
+import ./verdict_report
 
 // Pools toy materials into lab samples, and prints the toys to take apart and the weighing sheets.
 data Options {
   lab: cli.File,  // a folder with tests.csv, analytes.csv, kinds.csv, limits.csv and history.csv
   job: cli.File,  // a CSV file with the columns product, material, kind and mg_per_toy
-  form: Bool,     // print only a table in which to fill in the masses and readings
-}
+  form: Bool,  // print only a table in which to fill in the masses and readings
+  results: cli.File?,  // read that table, and print the verdicts and the retests
+} where not form or results is none, "--form and --results can't be given together"
 
-Options is cli.Cli { lab as "LAB", job as "JOB" }
+Options is cli.Cli { lab as "LAB", job as "JOB", results as "--results FILE" }
 
 // What the command line asks for.
-type Output = plan | form
+type Output = plan | form | verdicts(results: File)
 
 fn read_file(path: Path, name: Str) -> File {
   text = io.read_text(path) catch e {
@@ -53,7 +58,12 @@ fn requested_sheets(options: Options) -> Text {
   }
 
   job_table = read_file(options.job.path(), options.job.text())
-  sheets_for(files, job_table, if options.form { :form } else { :plan })
+  sheets_for(files, job_table, requested_output(options))
+}
+
+fn requested_output(options: Options) -> Output {
+  if options.results is some(file) { return :verdicts(read_file(file.path(), file.text())) }
+  if options.form { :form } else { :plan }
 }
 
 fn sheets_for(files: lab_files.Files, job_table: File, output: Output = :plan) -> Text {
@@ -78,6 +88,10 @@ fn sheets_for(files: lab_files.Files, job_table: File, output: Output = :plan) -
   match output {
     :plan => report.text(lab.tests, job, plan.make(lab.tests, job))
     :form => form.text(lab.tests, job, plan.make(lab.tests, job), job_file.separator(job_table))
+    :verdicts(results) => {
+      runs = bench_file.read(results, lab.tests, job)
+      verdict_report.text(lab.tests, job, verdict.decide(lab.tests, job, runs))
+    }
   }
 }
 
@@ -88,7 +102,7 @@ fn main() -> u8 {
   }
 
   io.write_stdout(sheets) catch e {
-    what = if options.form { "form" } else { "plan" }
+    what = if options.form { "form" } else if options.results is none { "plan" } else { "report" }
     return io.report(3, "toypool: the {what} is incomplete: {e}")
   }
 

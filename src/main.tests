@@ -245,18 +245,22 @@ fn Tables.file(self, name: Str, header: Str, rows: Str) -> File {
   File { name, text: if @has_semicolons { text.replace(",", ";").replace(".", ",") } else { text } }
 }
 
-fn Tables.printed(self, output: Output) -> Text {
+fn Tables.lab(self) -> lab_files.Files {
   method = "sample_mg,min_portion_mg,max_pool,margin_percent,alone_percent"
-  files = lab_files.Files {
+  lab_files.Files {
     tests: @file("tests.csv", "test,{method}", @tests),
     analytes: @file("analytes.csv", "test,analyte,detection_ppm", @analytes),
     kinds: @file("kinds.csv", "test,kind,pool_group", @kinds),
     limits: @file("limits.csv", "test,analyte,kind,limit_ppm", @limits),
     history: @file("history.csv", "material,test,analyte,result_ppm", @history),
   }
+}
 
+const job_header = "product,material,kind,mg_per_toy"
+
+fn Tables.printed(self, output: Output) -> Text {
   job_rows = @materials.map(material => "Xe đua,{material},200").join("\n")
-  sheets_for(files, @file("job.csv", "product,material,kind,mg_per_toy", job_rows), output)
+  sheets_for(@lab(), @file("job.csv", job_header, job_rows), output)
 }
 
 // A line for each sample on the weighing sheets, with its members and their remarks, or the
@@ -484,18 +488,11 @@ test "<1,000 between commas is refused, as 1,000 is" {
 
 // ## The form
 
-fn metals_and_phthalates() -> Tables {
+fn metals() -> Tables {
   Tables {
-    tests: "Metals,100,10,5,20,50\nPhthalates,50,10,3,20,50",
-    analytes: "Metals,Pb,10\nMetals,Cd,14\nPhthalates,DEHP,50",
-    kinds: """
-      Metals,paint,coatings
-      Metals,ink,coatings
-      Metals,PVC,plastics
-      Metals,steel,
-      Phthalates,paint,coatings
-      Phthalates,PVC,plastics
-      """,
+    tests: "Metals,100,10,5,20,50",
+    analytes: "Metals,Pb,10\nMetals,Cd,14",
+    kinds: "Metals,paint,coatings\nMetals,ink,coatings\nMetals,PVC,plastics\nMetals,steel,",
     limits: """
       Metals,Pb,paint,90
       Metals,Cd,paint,75
@@ -505,10 +502,26 @@ fn metals_and_phthalates() -> Tables {
       Metals,Cd,PVC,100
       Metals,Pb,steel,100
       Metals,Cd,steel,100
-      Phthalates,DEHP,paint,1000
-      Phthalates,DEHP,PVC,1000
       """,
   }
+}
+
+fn Tables.plus(self, more: Tables) -> Tables {
+  Tables {
+    tests: "{@tests}\n{more.tests}",
+    analytes: "{@analytes}\n{more.analytes}",
+    kinds: "{@kinds}\n{more.kinds}",
+    limits: "{@limits}\n{more.limits}",
+  }
+}
+
+fn metals_and_phthalates() -> Tables {
+  metals().plus(Tables {
+    tests: "Phthalates,50,10,3,20,50",
+    analytes: "Phthalates,DEHP,50",
+    kinds: "Phthalates,paint,coatings\nPhthalates,PVC,plastics",
+    limits: "Phthalates,DEHP,paint,1000\nPhthalates,DEHP,PVC,1000",
+  })
 }
 
 test "the form has the sheets' samples, with a row for each member and then each analyte" {
@@ -582,22 +595,150 @@ test "the form has the job's separator, and pools the group 0 but not khong or N
   })
 }
 
-test "tables that get no plan get no form" {
+test "tables that get no plan get no form and no verdicts" {
   tables = each(
     Tables { limits: "" },
     Tables { history: "Sơn đỏ,Lead,Hg,5" },
     Tables { history: "Son do,Lead,Pb,500" },
     Tables { materials: ["Gỗ,wood"] },
   )
-  printed = tables.printed(:form) catch problem { "refused: {problem}" }
+  output = each(Output.form, :verdicts(tables.file("bench.csv", bench_header, "")))
+  printed = tables.printed(output) catch problem { "refused: {problem}" }
   expect printed == "refused: {tables.samples()[0]}"
 }
 
-test "a form that couldn't be written isn't taken for a whole one" with scenarios {
+test "a form or a report that couldn't be written isn't taken for a whole one" with scenarios {
+  (option, what) = each(("--form", "form"), ("--results bench.csv", "report"))
   with_example(() => {
-    command = start_command("lab job.csv --form")
+    write_file("bench.csv", bench_header)
+    command = start_command("lab job.csv {option}")
     command.close_output()
     expect command.wait_for_exit(10s) == 3
-    expect command.stderr().starts_with("toypool: the form is incomplete: ")
+    expect command.stderr().starts_with("toypool: the {what} is incomplete: ")
   })
+}
+
+// ## The verdicts
+
+const bench_header = "test,sample,material,weighed_mg,analyte,reading_ppm"
+
+// The report or the refusal, for these rows of the job and of the results.
+fn Tables.verdicts(self, job: Str, bench: Str) -> Text {
+  results = @file("bench.csv", "\u{feff}{bench_header}", bench)
+  sheets_for(@lab(), @file("job.csv", job_header, job), :verdicts(results)) catch problem {
+    "{problem}"
+  }
+}
+
+test "--results needs a file that can be read, and can't be given with --form" with scenarios {
+  with_example(() => {
+    expect run_command("lab job.csv --results bench.csv")
+      == refused("bench.csv: no such file or folder")
+
+    write_file("bench.csv", bench_header)
+    both = run_command("lab job.csv --form --results bench.csv")
+    expect both.exit_code == 2 and both.stdout == ""
+    expect both.stderr.contains("--form and --results can't be given together")
+  })
+}
+
+test "a blank form leaves everything waiting, and a failure still exits with 0" with scenarios {
+  with_example(() => {
+    blank_form = run_command("lab job.csv --form").stdout
+    write_file("bench.csv", blank_form)
+    expect run_command("lab job.csv --results bench.csv").stdout
+      .contains("3 products: 0 fail, 0 retest, 3 waiting, 0 pass.")
+
+    write_file("bench.csv", "{blank_form}Metals,x,Sơn cam,100,,\nMetals,x,,,Cd,76\n")
+    failing = run_command("lab job.csv --results bench.csv")
+    expect failing.exit_code == 0 and failing.stdout.contains("Vịt tắm: fail")
+  })
+}
+
+test "a mistake in the results gives its line, and no verdicts" with scenarios {
+  with_example(() => {
+    readings = "Metals,1,,,Pb,ND\nMetals,1,,,Cd,"
+    first = "{bench_header}\nMetals,1,Sơn đỏ,50,,"
+    write_file("bench.csv", "{first}\nMetals,1,PVC vàng,50,,\n{readings}ND\n")
+    expect run_command("lab job.csv --results bench.csv")
+      == refused("bench.csv, line 3: PVC vàng can't be pooled with Sơn đỏ for Metals")
+
+    write_file("bench.csv", "{first}\nMetals,1,Sơn cam,,,\n{readings}\n")
+    expect run_command("lab job.csv --results bench.csv")
+      == refused("bench.csv, line 4: sample 1 has a reading but a blank weighed_mg")
+  })
+}
+
+test "a name can't add a line or an escape code to the verdicts" {
+  name = "\"A\n\u{1b}[2J\""
+  rows = "Lead,{name},{name},100,,\nLead,{name},,,Pb,<500"
+  odd = Tables {}.verdicts("{name},{name},paint,5", rows)
+  plain = Tables {}.verdicts("A,A,paint,5", rows.replace(name, "A"))
+  expect odd.contains("collect more") and odd.lines().size == plain.lines().size
+  expect not odd.has('\u{1b}')
+}
+
+test "a product waits until every analyte of its materials is in" {
+  tables = metals_and_phthalates()
+  job = """
+    Xe đua,Sơn đỏ,paint,120
+    Xe đua,Sơn trắng,paint,30
+    Xe đua,Trục thép,steel,3500
+    Vịt tắm,PVC vàng,PVC,28000
+    Vịt tắm,Sơn đỏ,paint,18
+    Xe mini,Sơn trắng,paint,2
+    Bút,Mực đen,ink,25
+    """
+  bench = """
+    Metals,1,Sơn đỏ,50,,
+    Metals,1,Sơn trắng,50,,
+    Metals,1,,,Pb,36
+    Metals,1,,,Cd,ND
+    Metals,2,Trục thép,100,,
+    Metals,2,,,Pb,100
+    Metals,2,,,Cd,<LOQ
+    Metals,3,PVC vàng,100.4,,
+    Metals,3,,,Pb,<10
+    Metals,3,,,Cd,
+    Phthalates,1,Sơn đỏ,25,,
+    Phthalates,1,Sơn trắng,25,,
+    Phthalates,1,,,DEHP,400
+    Phthalates,2,PVC vàng,,,
+    Phthalates,2,,,DEHP,
+    """
+  expect tables.verdicts(job, bench) == """
+    == Verdicts ==
+
+    4 products: 0 fail, 0 retest, 2 waiting, 2 pass.
+
+    Xe đua: pass
+      Material   Test        Verdict  Samples  Analytes
+      Sơn đỏ     Metals      pass     1
+      Sơn đỏ     Phthalates  pass     1
+      Sơn trắng  Metals      pass     1
+      Sơn trắng  Phthalates  pass     1
+      Trục thép  Metals      pass     2
+
+    Vịt tắm: waiting
+      Material  Test        Verdict  Samples  Analytes
+      Sơn đỏ    Metals      pass     1
+      Sơn đỏ    Phthalates  pass     1
+      PVC vàng  Metals      waiting  3
+      PVC vàng  Phthalates  waiting  2
+
+    Xe mini: pass
+      Material   Test        Verdict  Samples  Analytes
+      Sơn trắng  Metals      pass     1
+      Sơn trắng  Phthalates  pass     1
+
+    Bút: waiting
+      Material  Test    Verdict  Samples  Analytes
+      Mực đen   Metals  waiting
+
+
+    == Retests ==
+
+    None.
+
+    """
 }

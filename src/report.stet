@@ -114,12 +114,12 @@ fn remark(test: Test, job: Job, member: Member) -> Text {
 }
 
 // Thousands aren't marked, since a Vietnamese reader takes 1,740 for less than two.
-fn counted(count: Int, noun: Str) -> Text {
+pub fn counted(count: Int, noun: Str) -> Text {
   if count == 1 { "1 {noun}" } else { "{count} {noun}s" }
 }
 
-fn heading(title: Str) -> Text { "== {replace_control_chars(title)} ==\n\n" }
+pub fn heading(title: Str) -> Text { "== {replace_control_chars(title)} ==\n\n" }
 
-fn indented_table(rows: [List<Text>], alignments: [Align]) -> Text {
+pub fn indented_table(rows: [List<Text>], alignments: [Align]) -> Text {
   unicode.format_table(rows, alignments).lines().map(line => "  {line}\n").join("")
 }

@@ -26,8 +26,9 @@ BLANK = "_" * 10
 # `results` has the rows of history.csv that name the test, and `past` the highest from any test.
 Test = namedtuple("Test", "sample min_portion max_pool margin alone detection groups limits results past")
 
-# A result such as <5.
+# Results such as <5 and >90.
 Below = namedtuple("Below", "ppm")
+Above = namedtuple("Above", "least")
 
 # What the sheets say. A `note` or a `remark` is a list of one text, or empty.
 Collected = namedtuple("Collected", "product material per_toy mg note")
@@ -121,6 +122,8 @@ def write_table(rng, path, header, rows):
     def text(cell):
         if isinstance(cell, Below):
             return rng.choice(["<", "< "]) + text(cell.ppm)
+        if isinstance(cell, Above):
+            return rng.choice([">", "> "]) + text(cell.least)
         if isinstance(cell, Fraction):
             return str(Decimal(cell.numerator) / cell.denominator).replace(".", decimal_mark)
         return cell
@@ -133,10 +136,10 @@ def write_table(rng, path, header, rows):
                 writer.writerow("" for _ in columns)
 
 
-def job_rows(rng, kind_of, per_toy):
+def job_rows(rng, kind_of, per_toy, order):
     """The sheets print a name as it first appears, so only the later rows retype it."""
     seen = set()
-    for product, material in shuffled(rng, per_toy):
+    for product, material in order:
         names = [product, material, kind_of[material]]
         is_repeat = [product in seen, material in seen, material in seen]
         yield *(retyped(rng, n) if again else n for n, again in zip(names, is_repeat)), per_toy[product, material]
@@ -144,6 +147,7 @@ def job_rows(rng, kind_of, per_toy):
 
 
 def write_input(rng, tests, kind_of, per_toy):
+    """Returns the product and the material of each of the job's rows."""
     def retype(*names):
         return [retyped(rng, name) for name in names]
 
@@ -160,7 +164,9 @@ def write_input(rng, tests, kind_of, per_toy):
     write_table(rng, "lab/history.csv", "test,material,analyte,result_ppm", shuffled(rng, [
         (*retype(name, *key), result) for name, t in each for key, found in t.results.items() for result in found
     ]))
-    write_table(rng, "job.csv", "product,material,kind,mg_per_toy", job_rows(rng, kind_of, per_toy))
+    order = shuffled(rng, per_toy)
+    write_table(rng, "job.csv", "product,material,kind,mg_per_toy", job_rows(rng, kind_of, per_toy, order))
+    return order
 
 
 # ## Reading the sheets. A line that isn't understood fails the audit.
@@ -330,9 +336,7 @@ def audit(tests, kind_of, per_toy, text):
     assert not sections
 
 
-def run(seed, materials, products, test_count, analytes):
-    """Audits one random job, and returns its sheets and the seconds that it took."""
-    rng = random.Random(seed)
+def random_job(rng, materials, products, test_count, analytes):
     kind_of = {restyled(rng, f"Màu đỏ hòa-{n}"): rng.choice(KINDS) for n in range(materials)}
     per_toy = {
         (f"Xe đua {product}", material): Fraction(rng.randint(5, 3000), 10)
@@ -343,6 +347,13 @@ def run(seed, materials, products, test_count, analytes):
         f"Phép thử {n}": random_test(rng, kind_of, analytes, rng.sample(KINDS, 3) if n else KINDS)
         for n in range(test_count)
     })
+    return tests, kind_of, per_toy
+
+
+def run(seed, materials, products, test_count, analytes):
+    """Audits one random job, and returns its sheets and the seconds that it took."""
+    rng = random.Random(seed)
+    tests, kind_of, per_toy = random_job(rng, materials, products, test_count, analytes)
     write_input(rng, tests, kind_of, per_toy)
     start = time.monotonic()
     text = subprocess.check_output([os.environ["PROGRAM"], "lab", "job.csv"], encoding="utf-8")

@@ -1,0 +1,218 @@
+#!/usr/bin/env python3
+"""Runs --form and --results on audit.py's random jobs, and compares them with a plain model.
+
+The model follows the lab's own wording of the rules, in exact fractions. The last job is far larger
+than a real one.
+"""
+import csv
+import io
+import os
+import random
+import subprocess
+import time
+from collections import Counter, defaultdict, namedtuple
+from fractions import Fraction
+
+import audit
+from audit import MG_STEP, NEVER_POOLED, NOTHING_FOUND, PPM_STEP, Above, Below
+
+COLUMNS = "test,sample,material,weighed_mg,analyte,reading_ppm"
+VERDICTS = ["fail", "retest", "waiting", "pass"]
+
+# `masses` is keyed by material, and `readings` by analyte. A value that isn't in yet is "".
+Run = namedtuple("Run", "test name masses readings")
+
+
+def toypool(*options):
+    return subprocess.check_output([os.environ["PROGRAM"], "lab", "job.csv", *options]).decode()
+
+
+# ## The model
+
+def level(test, run, analyte):
+    reading = run.readings[analyte]
+    floor = test.detection[analyte] * max(1, test.sample / sum(run.masses.values()))
+    if reading in NOTHING_FOUND:
+        return floor
+    return max(floor, reading.ppm if isinstance(reading, Below) else reading)
+
+
+def is_read(run, analyte):
+    return run.readings.get(analyte, "") != ""
+
+
+def clears(test, run, material, analyte, limit):
+    if not is_read(run, analyte) or isinstance(run.readings[analyte], Above):
+        return False
+    if len(run.masses) == 1:
+        return level(test, run, analyte) <= limit
+    own = run.masses[material]
+    worst = level(test, run, analyte) * sum(run.masses.values()) / own
+    return worst < limit and worst <= limit - limit * test.margin / 100 and own >= test.min_portion
+
+
+def fails(run, analyte, limit):
+    reading = run.readings.get(analyte)
+    return len(run.masses) == 1 and (
+        isinstance(reading, Fraction) and reading > limit or isinstance(reading, Above) and reading.least >= limit
+    )
+
+
+def outcome(test, runs, material, kind):
+    """Returns the verdict, and the analytes behind it."""
+    limits = {analyte: test.limits[kind, analyte] for analyte in test.detection}
+    failed = [a for a in limits if any(fails(run, a, limits[a]) for run in runs)]
+    uncleared = [a for a in limits if not any(clears(test, run, material, a, limits[a]) for run in runs)]
+    retested = [a for a in uncleared if runs and all(is_read(run, a) for run in runs)]
+    if failed:
+        return "fail", failed
+    if retested:
+        return "retest", retested
+    return "waiting" if uncleared else "pass", []
+
+
+def expected_sections(job, runs):
+    """Returns each heading's blocks, as lists of each line's cells."""
+    runs_of = defaultdict(list)
+    for run in runs:
+        for material in run.masses:
+            runs_of[run.test, material].append(run)
+
+    rows_of, retests = defaultdict(list), []
+    for name, test in job.tests.items():
+        for material in job.materials:
+            kind, own = job.kind_of[material], runs_of[name, material]
+            if kind not in test.groups:
+                continue
+            verdict, analytes = outcome(test, own, material, kind)
+            row = [material, name, verdict, ", ".join(run.name for run in own), ", ".join(analytes)]
+            rows_of[material].append([cell for cell in row if cell])
+            if verdict == "retest":
+                source = "reserve" if len(own) == 1 and len(own[0].masses) > 1 else "collect more"
+                retests.append([name, material, row[4], f"{float(test.sample):.1f}", source])
+
+    blocks, counts = [], Counter()
+    for product in job.products:
+        rows = [row for m in job.materials if (product, m) in job.per_toy for row in rows_of[m]]
+        verdict = min((row[2] for row in rows), key=VERDICTS.index)
+        counts[verdict] += 1
+        blocks.append([[f"{product}: {verdict}"], ["Material", "Test", "Verdict", "Samples", "Analytes"], *rows])
+
+    summary = ", ".join(f"{counts[verdict]} {verdict}" for verdict in VERDICTS)
+    header = ["Test", "Material", "Analytes", "Weigh mg", "Source"]
+    return {
+        "Verdicts": [[[f"{audit.counted(len(blocks), 'product')}: {summary}."]], *blocks],
+        "Retests": [[header, *retests] if retests else [["None."]]],
+    }
+
+
+# ## The bench
+
+def planned_runs(job, sheets):
+    """The sheets' samples, weighed exactly, with each reading at the sheet's figure."""
+    sections = audit.read_sections(sheets)
+    for name in job.tests:
+        for number, block in enumerate(sections.get(f"Weighing sheet: {name}", []), 1):
+            members, thresholds = audit.read_sample(name, number, block)
+            yield Run(name, str(number), {member.material: member.portion for member in members}, thresholds)
+
+
+def audit_form(job, planned):
+    rows = [COLUMNS.split(",")]
+    for run in planned:
+        rows += [[run.test, run.name, material, "", "", ""] for material in run.masses]
+        rows += [[run.test, run.name, "", "", analyte, ""] for analyte in run.readings]
+    with open("job.csv", encoding="utf-8") as file:
+        separator = ";" if ";" in file.readline() else ","
+    expected = io.StringIO()
+    csv.writer(expected, delimiter=separator, lineterminator="\n").writerows(rows)
+    assert toypool("--form") == "\ufeff" + expected.getvalue(), "the form isn't the sheets' samples"
+
+
+def random_reading(rng, test, masses, kind_of, analyte):
+    """Often at the edge of what would clear or fail one of the members."""
+    material = rng.choice(list(masses))
+    diluted = test.limits[kind_of[material], analyte] * masses[material] / sum(masses.values())
+    edge = rng.choice([diluted, diluted * (100 - test.margin) / 100]) // PPM_STEP * PPM_STEP
+    ppm = max(Fraction(0), edge + rng.choice([-1, 0, 0, 1]) * PPM_STEP)
+    return rng.choice([ppm, ppm, ppm, ppm, Below(ppm), Above(ppm), ppm * 3, Fraction(0), *NOTHING_FOUND, ""])
+
+
+def random_run(rng, job, test_name, name, materials):
+    test = job.tests[test_name]
+    share = test.sample / len(materials) // MG_STEP * MG_STEP
+    odd = [Fraction(test.min_portion), test.min_portion - MG_STEP, share * 2, Fraction(rng.randint(1, 999), 10)]
+    masses = {material: rng.choice([share] * 4 + odd) for material in materials}
+    if rng.random() < 0.05:
+        return Run(test_name, name, {**masses, materials[0]: ""}, dict.fromkeys(test.detection, ""))
+    analytes = [analyte for analyte in test.detection if rng.random() < 0.95]
+    return Run(test_name, name, masses, {a: random_reading(rng, test, masses, job.kind_of, a) for a in analytes})
+
+
+def random_runs(rng, job, planned):
+    """Most of the plan's samples, with retests and some pools of the bench's own."""
+    share_as_planned = rng.choice([0, 0, 0.7])
+    for run in planned:
+        if rng.random() < share_as_planned:
+            yield run
+            continue
+        test, members = job.tests[run.test], list(run.masses)
+        if rng.random() < 0.95:
+            yield random_run(rng, job, run.test, run.name, members)
+        while rng.random() < 0.4:
+            group = test.groups[job.kind_of[members[0]]]
+            others = [m for m in rng.choices(job.materials, k=4) if test.groups.get(job.kind_of[m]) == group]
+            pool = [rng.choice(members)] + (others if group not in NEVER_POOLED and rng.random() < 0.3 else [])
+            name = f"Lần {rng.getrandbits(48):x}"
+            yield random_run(rng, job, run.test, name, list(dict.fromkeys(pool))[:test.max_pool])
+
+
+def audit_results(rng, job, runs):
+    """Saves the samples' rows in any order, with their names retyped. Returns the report."""
+    rows = [(run, material, mass, "", "") for run in runs for material, mass in run.masses.items()]
+    rows += [(run, "", "", analyte, reading) for run in runs for analyte, reading in run.readings.items()]
+    first_met, typed = {}, []
+    for run, material, mass, analyte, reading in audit.shuffled(rng, rows):
+        name = audit.retyped(rng, run.name) if (run.test, run.name) in first_met else run.name
+        first_met.setdefault((run.test, run.name), run)
+        test, material, analyte = (audit.retyped(rng, each) for each in [run.test, material, analyte])
+        typed.append((test, name, material, mass, analyte, reading))
+    audit.write_table(rng, "bench.csv", COLUMNS, typed)
+
+    start = time.monotonic()
+    report = toypool("--results", "bench.csv")
+    if len(rows) > 100_000:
+        print(f"{len(rows):,} rows of results took {time.monotonic() - start:.1f} s")
+    printed = {
+        heading: [[audit.cells(line) for line in block] for block in blocks]
+        for heading, blocks in audit.read_sections(report).items()
+    }
+    assert printed == expected_sections(job, first_met.values()), "the verdicts aren't the model's"
+    return report
+
+
+Job = namedtuple("Job", "tests kind_of per_toy products materials")
+
+
+def run(seed, *sizes):
+    """Audits one random job, and returns its report for random results."""
+    rng = random.Random(seed)
+    tests, kind_of, per_toy = audit.random_job(rng, *sizes)
+    order = audit.write_input(rng, tests, kind_of, per_toy)
+    products, materials = (list(dict.fromkeys(names)) for names in zip(*order))
+    job = Job(tests, kind_of, per_toy, products, materials)
+    planned = list(planned_runs(job, toypool()))
+    try:
+        audit_form(job, planned)
+        as_planned = audit_results(rng, job, planned)
+        assert f"0 fail, 0 retest, 0 waiting, {len(products)} pass." in as_planned, "the sheet's figures don't pass"
+        return audit_results(rng, job, list(random_runs(rng, job, planned)))
+    except AssertionError as error:
+        raise AssertionError(f"seed {seed}: {error}") from error
+
+
+if __name__ == "__main__":
+    reports = "".join(run(seed, 1 + seed % 20, 1 + seed % 7, 1 + seed % 3, 1 + seed % 4) for seed in range(150))
+    for words in [f": {verdict}\n" for verdict in VERDICTS] + ["reserve", "collect more", "None."]:
+        assert reports.count(words) > 10, f"the random results hardly ever print {words!r}"
+    run(0, 3000, 500, 5, 19)

@@ -1,6 +1,6 @@
 // Gives each material a verdict for each of its tests, and each product the worst of those.
 
-import ./bench { Run, is_cleared, is_failed, is_member, shows_within }
+import ./bench { Run, is_cleared, is_failed, is_member }
 import ./job { Job, Material }
 import ./lab { Limit, Test }
 
@@ -26,12 +26,7 @@ pub data Verdicts { outcomes: List<List<Outcome?>>, products: List<Verdict> }
 // `runs` has a list for each test.
 pub fn decide(tests: [Test], job: Job, runs: [List<Run>]) -> Verdicts {
   require runs.size == tests.size
-  claim result.outcomes.size == job.materials.size and result.products.size == job.products.size
-  claim every material, outcomes in result.outcomes {
-    are_right(tests, job, runs, material, outcomes)
-  }
-
-  claim every product, given in result.products { is_worst(job, result.outcomes, product, given) }
+  claim follow_the_rules(tests, job, runs, result)
 
   outcomes = List.filled_by(job.materials.size, at => outcomes_of(tests, job, runs, at))
   products = List.filled_by(job.products.size, product => worst_in(job, outcomes, product))
@@ -95,6 +90,23 @@ fn worst_in(job: Job, outcomes: [List<Outcome?>], product: Size) -> Verdict {
 }
 
 // ## The rules for a verdict
+
+pub spec fn follow_the_rules(
+  tests: [Test],
+  job: Job,
+  runs: [List<Run>],
+  verdicts: Verdicts,
+) -> Bool {
+  runs.size == tests.size
+    and verdicts.outcomes.size == job.materials.size
+    and verdicts.products.size == job.products.size
+    and (every material, outcomes in verdicts.outcomes {
+      are_right(tests, job, runs, material, outcomes)
+    })
+    and every product, given in verdicts.products {
+      is_worst(job, verdicts.outcomes, product, given)
+    }
+}
 
 // The material has the right verdict for each test that its kind requires, and none for the others.
 pub spec fn are_right(

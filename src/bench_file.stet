@@ -6,7 +6,7 @@ import ./bound
 import ./form
 import ./input { File, Place, Rows, Spelling, key }
 import ./job { Job }
-import ./lab { Level, Mass, Test }
+import ./lab { KindRule, Level, Mass, Test }
 import ./lab_files { find_analyte, find_test }
 
 data MassCell { weighed_mg: Mass }
@@ -26,11 +26,21 @@ type Listed {
 
 // Returns a list for each test, with its samples in the order that they first appear.
 pub fn read(file: File, tests: [Test], job: Job) -> List<List<Run>> {
+  claim if succeeds {
+    result.size == tests.size and every at, runs in result {
+      every run in runs { is_allowed(tests[at], job, run.portions) }
+    }
+  }
+
   var positions = Map<Text, Size>()
   for at, material in job.materials { positions[material.key] = at }
 
   var samples = List.filled(tests.size, Map<Text, Listed>()), rows = input.rows<form.Row>(file)
   while rows.next() {
+    invariant samples.size == tests.size and every at, of_test in samples {
+      every _, each in of_test { is_allowed(tests[at], job, each.portions) }
+    }
+
     row = rows.read<form.Row>()
     test_at = find_test(rows.place(), tests, rows.name("test", row.test))
     name = rows.name("sample", row.sample)
@@ -75,6 +85,9 @@ fn reading_in(rows: Rows, cell: Str) -> Reading? {
 }
 
 fn Listed.add_portion(edit self, row: Place, test: Test, job: Job, portion: Portion) {
+  proved require is_allowed(test, job, @portions)
+  claim is_allowed(test, job, @portions)
+
   material = job.materials[portion.material]
   rule = test.kinds.get(material.kind_key)
     else fail row.problem("{test.name} isn't required of {material.name}")
@@ -117,4 +130,18 @@ fn Listed.early_reading(self) -> (Size, Text)? {
 
 fn Listed.run(self) -> Run {
   Run { name: @name, portions: @portions, readings: @readings }
+}
+
+// Each member needs the test and is there once, and a pool is of one group and within max_pool.
+pub spec fn is_allowed(test: Test, job: Job, portions: [Portion]) -> Bool {
+  portions.size <= test.method.max_pool and every at, portion in portions {
+    rule_for(test, job, portion) is some(rule)
+      and (portions.size == 1
+        or (rule.group is not none and rule.group == rule_for(test, job, portions[0])?.group))
+      and every earlier in 0..at { portions[earlier].material != portion.material }
+  }
+}
+
+pub spec fn rule_for(test: Test, job: Job, portion: Portion) -> KindRule? {
+  test.kinds.get((try job.materials.get(portion.material)).kind_key)
 }

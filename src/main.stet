@@ -10,7 +10,9 @@ import ./accents
 import ./bench_file
 import ./form
 import ./input { File, Problem }
+import ./job { Job }
 import ./job_file
+import ./lab { Test, is_complete }
 import ./lab_files
 import ./plan
 import ./report
@@ -67,19 +69,28 @@ fn requested_output(options: Options) -> Output {
 }
 
 fn sheets_for(files: lab_files.Files, job_table: File, output: Output = :plan) -> Text {
-  // No plan is written out that pools a material against a row of history.csv.
+  // No plan or form is written out that pools a material against a row of history.csv.
   claim before report.text(planned_tests, planned_job, planned) {
-    lab_files.past_results(files.history) returns results
-      and planned.samples.size == planned_tests.size
-      and every at, test in planned_tests {
-        plan.pools_no_likely_failure(results, planned_tests, test, planned_job, planned.samples[at])
-      }
+    heeds_history(files.history, planned_tests, planned_job, planned)
   }
 
-  // Nor while a row may be for one of the job's materials, under a name with or without accents.
-  claim before report.text(_, planned_job, _) {
-    lab_files.past_results(files.history) returns results
-      and every past in results { not accents.is_in_doubt(past, planned_job) }
+  claim before form.text(planned_tests, planned_job, planned, _) {
+    heeds_history(files.history, planned_tests, planned_job, planned)
+  }
+
+  // Nothing is while a row may be for one of the job's materials, under a name with or without
+  // accents.
+  claim before report.text(_, planned_job, _) { has_no_doubt(files.history, planned_job) }
+  claim before form.text(_, planned_job, _, _) { has_no_doubt(files.history, planned_job) }
+  claim before verdict_report.text(_, judged_job, _) { has_no_doubt(files.history, judged_job) }
+
+  // The verdicts that are written out follow the rules for the samples that were read, so those in
+  // promises.stet hold of them.
+  claim before verdict_report.text(judged_tests, judged_job, verdicts) {
+    output is :verdicts(table)
+      and bench_file.read(table, judged_tests, judged_job) returns read_runs
+      and verdict.follow_the_rules(judged_tests, judged_job, read_runs, verdicts)
+      and every test in judged_tests { is_complete(test) }
   }
 
   lab = lab_files.read(files)
@@ -93,6 +104,19 @@ fn sheets_for(files: lab_files.Files, job_table: File, output: Output = :plan) -
       verdict_report.text(lab.tests, job, verdict.decide(lab.tests, job, runs))
     }
   }
+}
+
+spec fn heeds_history(history: File, tests: [Test], job: Job, planned: plan.Plan) -> Bool {
+  lab_files.past_results(history) returns results
+    and planned.samples.size == tests.size
+    and every at, test in tests {
+      plan.pools_no_likely_failure(results, tests, test, job, planned.samples[at])
+    }
+}
+
+spec fn has_no_doubt(history: File, job: Job) -> Bool {
+  lab_files.past_results(history) returns results
+    and every past in results { not accents.is_in_doubt(past, job) }
 }
 
 fn main() -> u8 {

@@ -967,3 +967,13 @@ test "light samples, small portions and bounds only clear what they can show" {
 
     """
 }
+
+test "the form reads back once it's filled in, whatever is in a name" {
+  name = each("Đỏ, bóng", "Đỏ; mờ", "Đỏ \"\"A\"\"", "Đỏ\nlô 2", "=A1", "'007", "a|b\tc")
+  tables = Tables { materials: ["\"{name}\",paint"], has_semicolons: each(true, false) }
+  mark = if tables.has_semicolons { ";" } else { "," }
+  filled = tables.printed(:form)
+    .replace("{mark.repeat(3)}\n", "{mark}100{mark}{mark}\n")
+    .replace("Pb{mark}\n", "Pb{mark}90\n")
+  expect tables.printed(:verdicts(File { name: "bench.csv", text: filled })).contains("1 pass.")
+}

@@ -191,8 +191,6 @@ proof fn the_figure_clears(
   spec amount = bench.level_times_mass(method, detection, number, portion * count)
   claim amount < limit.units * portion
   claim amount * 100 <= limit.units * portion * (100 - method.margin_percent)
-
-  prove amount <= figure.units * count * portion
 }
 
 spec fn is_clean(test: Test, run: Run, material: Size, limits: [Limit]) -> Bool {

@@ -9,8 +9,8 @@
 - **Is `reserve` right for a material that the plan had alone, but the bench pooled?** Assumed so,
   since the source goes by the samples in the results. But the plan kept nothing back of it.
 - **Should the form guard names that a spreadsheet would change?** Assumed not, so names are spelled
-  as in the lab's own tables. A spreadsheet may run `=A1` as a formula, or save `007` as `7`. A name
-  that comes back changed is refused, unless it has become another of the job's names.
+  as in the lab's own tables. A spreadsheet may run `=A1` as a formula, or save `007` as `7`. A
+  material that comes back changed is refused, unless it has become another of the job's names.
 
 ## Rules that must always hold
 In a plan, and in its form:

@@ -2,7 +2,8 @@
 
 Groups toy paints and plastics into combined lab samples, to save tests without diluting any
 material so far that a failure could hide. It prints the toys to take apart, a weighing sheet for
-each test, and the readings above which a pool's members have to be retested one by one.
+each test, and the readings above which a pool's members have to be retested one by one. It then
+turns the masses and readings from the bench into a verdict for each product.
 
     stet build
     tmp/main example/lab example/job.csv
@@ -19,8 +20,8 @@ That prints [example/plan.txt](example/plan.txt). One of its samples is:
       Pb                          18  __________
       Cd                          15  __________
 
-It exits with 1 and prints no plan if a table is wrong or can't be read, with 2 for a wrong command
-line, and with 3 if the plan couldn't be written.
+It exits with 1 and prints nothing if a table is wrong or can't be read, with 2 for a wrong command
+line, and with 3 if its output couldn't be written. Otherwise it exits with 0, whatever the verdicts.
 
 ## The input
 The first argument is a folder of the lab's five standing tables, and the second is the job. Copy
@@ -73,6 +74,50 @@ with all the accents dropped, or the other way around, as with `Son do` and `Sơ
 alike if they are one material, and rename one if they aren't. Other misspellings are still missed,
 and so is a name with only some of its accents, such as `Sơn do`.
 
+## From readings to verdicts
+    tmp/main example/lab example/job.csv --form > bench.csv
+    tmp/main example/lab example/job.csv --results bench.csv
+
+The two options can't be given together, and both refuse any tables that would get no plan. `--form`
+prints a table of the sheets' samples, with a byte order mark and the job's separator. Fill in a mass
+for each material and a reading for each analyte, and leave blank what isn't in yet:
+
+    test,sample,material,weighed_mg,analyte,reading_ppm
+    Metals,4,Trục thép,100.2,,
+    Metals,4,,,Pb,<10
+    Metals,4,,,Cd,
+
+A reading is written like a past result, or as `>N`. Don't mark thousands here either. Rows may be in
+any order, and a sample is any name within its test, so a retest is just more rows under a new name.
+Past results play no part.
+
+A sample's floor is `detection_ppm`, raised in proportion if its total mass is under `sample_mg`. Its
+level is the higher of the floor and the reading's number, if it has one. Nothing is rounded.
+- Alone, a material is cleared if the level is at most its limit. It fails on a plain number above its
+  limit, or on `>N` with N at least its limit.
+- In a pool, a member is cleared if level × total mass ÷ its own mass is below its limit, and at most
+  that limit less the margin. It must also weigh at least `min_portion_mg`. A pool fails nobody.
+- `>N` never clears.
+
+For each required test, a material gets the first verdict that fits. A product gets the first that any
+of its materials has, wherever that was collected.
+
+| Verdict | When |
+|-|-|
+| `fail` | Any sample fails it |
+| `retest` | It has samples, and some analyte is read in them all but cleared by none |
+| `waiting` | Some analyte isn't cleared |
+| `pass` | Otherwise |
+
+`--results` prints the counts of products, each product's materials, and then the retests. A retest
+comes from the `reserve` if the material's only sample in that test is a pool, and otherwise says
+`collect more`. These are refused, with their line:
+- An unknown test, material or analyte, or a material that doesn't need that test.
+- A material or an analyte twice in one sample.
+- A row with both a material and an analyte, or neither, or with its value in the other's column.
+- A pool beyond `max_pool`, or of kinds that aren't allowed together.
+- A reading for a sample with no members or a blank mass.
+
 ## What's proved
 For any tables that the program accepts, a plan has these properties.
 
@@ -108,14 +153,27 @@ Masses and waste:
 - No retest reading is needlessly low. One that was 0.0001 ppm higher would lose the margin or miss a
   member at its limit.
 
-### Where the proofs stop
-- They begin with the values that were read, and end with the plan before it's printed. They don't
-  say that those values are the ones in the files, or that every row was read.
-- They take it as given which spellings are the same name, and what a name is without its accents.
-- They cover the plans that are made. They don't say that good tables are accepted, or that a run
-  never stops on an internal error. Overflow is checked as the program runs, and stops it with no plan.
+The form is made from such a plan. For any results that the program accepts:
+- Each material and each product gets the verdict that the rules above give it.
+- A material passes a test only if, for every analyte, some sample shows it within its limit, even if
+  all that the sample held came from it.
+- A product passes only if all its materials pass every required test.
+- No added sample cancels the failure of a material or a product.
+- With just the plan's samples and masses, plain readings at or below the sheet's figures pass
+  everything.
+- Each member of a sample needs that test and is there once, and each pool is of one group and within
+  `max_pool`.
+- The check on accents stops the form and the verdicts too.
 
-The main claims are in src/plan.stet, src/pool.stet, src/lab_files.stet and src/main.stet.
+### Where the proofs stop
+- They begin with the values that were read, and end with the plan or the verdicts before they're
+  printed. They don't say that those values are the ones in the files, or that every row was read.
+- They take it as given which spellings are the same name, and what a name is without its accents.
+- They cover the plans and verdicts that are made. They don't say that good tables are accepted, or that a run
+  never stops on an internal error. Overflow is checked as the program runs, and stops it with no output.
+
+The main claims are in src/plan.stet, src/pool.stet, src/lab_files.stet and src/main.stet. Those on
+verdicts are in src/promises.stet, src/verdict.stet and src/bench.stet.
 
 ## What's only tested
 - Reading the tables' rows and numbers, including `ND`, the number in `<5` and the marks for a kind
@@ -124,9 +182,14 @@ The main claims are in src/plan.stet, src/pool.stet, src/lab_files.stet and src/
   mistakes that NOTES.md lists.
 - Printing. test/audit.py runs the program on random jobs, with repeated past results and retyped
   names. It checks every number, remark and heading of the sheets against the input tables.
+- Gathering the rows of the results into samples, reading `>N`, and the other refusals of the results.
+- The form's rows, the samples and analytes that are listed beside a verdict, the counts, and the
+  retests with their sources. test/audit_verdicts.py compares the form and every line of the verdicts
+  with a plain model, on random jobs and results.
 - That tests are saved. Without past results, the number of samples matched the fewest possible on
   small generated cases. With them, it's sometimes more.
 - That the total of toys is small. It matched the fewest possible on 200 small jobs, but on others
   it's sometimes more.
 - Speed, which was measured by hand. 3,000 materials in 500 products take about a second, and 10,000
-  in 2,000 about ten. A history of 500,000 rows takes about a second.
+  in 2,000 about ten. A history of 500,000 rows takes about a second. The form takes as long as the
+  plan. Results of 200,000 rows take about two seconds, and 700,000 about six.

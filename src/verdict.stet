@@ -12,6 +12,9 @@ pub table Verdict | word: Str {
   passed          | "pass"
 }
 
+// A product's verdict and the claim on it both go by this order.
+claim Int(Verdict.failed) < Int(Verdict.retest) < Int(Verdict.waiting) < Int(Verdict.passed)
+
 // How one material did in one test. `runs` has the samples that it was in, and `analytes` has the
 // positions of those behind a fail or a retest.
 pub data Outcome { verdict: Verdict, runs: List<Run>, analytes: List<Size> }

@@ -1,16 +1,14 @@
 # Notes
 
 ## Open questions
-- **Should a high pool be questioned when all its members then pass alone?** Assumed not, since one
-  sample that clears a material is enough. So a pool of two that reads 500 ppm, followed by two
-  retests that read `ND`, gives two passes and no warning.
-- **Should a reading such as `1.200` between commas be refused?** Assumed not, since readings are
-  written like past results. It's read as 1.2 ppm, so it passes a material even if 1200 was meant.
-- **Is `reserve` right for a material that the plan had alone, but the bench pooled?** Assumed so,
-  since the source goes by the samples in the results. But the plan kept nothing back of it.
-- **Should the form guard names that a spreadsheet would change?** Assumed not, so names are spelled
-  as in the lab's own tables. A spreadsheet may run `=A1` as a formula, or save `007` as `7`. A
-  material that comes back changed is refused, unless it has become another of the job's names.
+- **What should happen if all the toys on hand hold too little of a material?** Assumed a refusal,
+  with exit 1 and the material's name. Any plan would have to ask for toys that aren't there, cut a
+  reserve or change the pools.
+- **Should such a job still get its form and its verdicts?** Assumed not, by rule 16, although the
+  numbers otherwise change neither. So if the numbers are lowered once the toys have been taken apart,
+  `--results` may refuse the job until they're put back or blanked.
+- **Should `collect more` warn when no toys are left to collect from?** Assumed not, so the retests
+  take no notice of the numbers on hand.
 
 ## Rules that must always hold
 In a plan, and in its form:
@@ -40,6 +38,13 @@ In the verdicts:
 14. No added sample cancels a failure.
 15. With the plan's samples and masses, plain readings at or below the sheet's figures pass everything.
 16. Tables that would get no plan get no form and no verdicts.
+
+With numbers of toys on hand:
+
+17. No plan asks for more toys of a product than are on hand.
+18. A job is refused for too few toys only if no choice of the toys on hand would be enough.
+19. If the plan without the numbers fits them, its toys and masses are the ones that are used.
+20. The numbers never change the pools, the weighing sheets, the form's rows or a verdict.
 
 ## Other rules
 - One name is one material. If products share it, it's tested once, and a product whose materials all
@@ -73,6 +78,10 @@ In the verdicts:
 - `mg_per_toy` is what can really be recovered. Nothing is added for losses in scraping.
 - The toys are chosen for a small total, with every product's toys counting the same. One material
   may be collected from several products.
+- `toys_on_hand` takes only digits, so `5.0`, `1.000` and `+5` are refused, and `05` is 5. A cell that
+  has only spaces or invisible characters is blank.
+- A refusal for too few toys names the first of the job's materials that is short, and has no line. It
+  comes after the other refusals of the tables, and before any of the results.
 - A test that none of the job's materials need is in the summary, but has no weighing sheet.
 - The form's lines end in LF, and a cell has quotes only if it needs them.
 - A sample's name matches as other names do, so `1b` and `1B` are one sample, but `1` and `01` are two.

@@ -118,6 +118,18 @@ comes from the `reserve` if the material's only sample in that test is a pool, a
 - A pool beyond `max_pool`, or of kinds that aren't allowed together.
 - A reading for a sample with no members or a blank mass.
 
+### Limits to watch for
+- **A high pool isn't questioned if its members then pass alone.** One sample that clears a material is
+  enough. A pool of two that reads 500 ppm, followed by two retests that read `ND`, gives two passes
+  and no warning.
+- **A reading with a thousands mark may be read as a small one.** Between commas, `1.200` is 1.2 ppm,
+  and so is `1,200` between semicolons. That passes a material even if 1200 was meant.
+- **`reserve` doesn't always mean that there is one.** It goes by the samples in the results. If the
+  plan had a material alone but the bench pooled it, its retest says `reserve`, though none was kept back.
+- **A spreadsheet may change the names in the form.** They're spelled as in your tables, so it may run
+  `=A1` as a formula, or save `007` as `7`. A material that comes back changed is refused, unless it
+  has become another of the job's names.
+
 ## What's proved
 For any tables that the program accepts, a plan has these properties.
 

@@ -1,7 +1,7 @@
 // Values that the tests of several modules start from.
 
 import ./bench { Portion, Reading, Run }
-import ./job { Job, Material, Source }
+import ./job { Job, Material, Product, Source }
 import ./lab { Analyte, KindRule, Level, Limit, Mass, Method, PoolGroup, Test }
 import ./pool { Member }
 
@@ -37,7 +37,7 @@ pub fn paints(count: Size) -> List<Member> { List.filled_by(count, material => p
 // A job of paints named m0, m1 and so on, with these sources among the products p0, p1 and so on.
 pub fn job_of(product_count: Size, sources: [List<(Size, Mass)>]) -> Job {
   Job {
-    products: List.filled_by(product_count, at => "p{at}"),
+    products: List.filled_by(product_count, at => Product { name: "p{at}" }),
     materials: List.filled_by(sources.size, at => Material {
       name: "m{at}",
       key: "m{at}",

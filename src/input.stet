@@ -157,6 +157,12 @@ pub fn Rows.read<T: Csv + Owned>(self) -> T {
   row
 }
 
+// The current row's cell in a column that the table needn't have, unless the cell is blank.
+pub fn Rows.optional_cell(self, column: Str) -> Str? {
+  cell = try @reader.get(column)
+  if key(cell).is_empty() { none } else { unicode.trim(cell) }
+}
+
 // Reads a number that's only part of a cell as if it were all of it, into T's one field.
 pub fn Rows.read_number<T: Csv + Owned>(self, column: Str, number: Str) -> T {
   var reader = csv.reader(number, '|')

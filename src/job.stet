@@ -21,4 +21,10 @@ pub spec fn has_keys(material: Material) -> Bool {
   material.key == key(material.name) and material.kind_key == key(material.kind)
 }
 
-pub data Job { products: List<Text>, materials: List<Material> }
+pub const max_on_hand = 1_000_000
+pub type OnHand = Int where 0 <= it <= max_on_hand
+
+// `on_hand` is how many of its toys the lab holds. With none, there's no limit.
+pub data Product { name: Text, on_hand: OnHand? = none }
+
+pub data Job { products: List<Product>, materials: List<Material> }

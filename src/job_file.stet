@@ -1,10 +1,11 @@
 // Reads the job, which has a row for each material of each product.
 
 import csv { Csv }
-import ./input { File, Name, key }
-import ./job { Job, Material, Source }
+import ./input { File, Name, Rows, key }
+import ./job { Job, Material, OnHand, Product, Source, max_on_hand }
 import ./lab { Mass, Test }
 
+// The columns that every job has. It may have toys_on_hand too.
 data JobRow { product: Name, material: Name, kind: Name, mg_per_toy: Mass }
 JobRow is Csv
 
@@ -16,7 +17,7 @@ pub fn read(file: File, tests: [Test]) -> Job {
     every material in result.materials { job.has_keys(material) }
   }
 
-  var products = List<Text>(), positions = Map<Text, Size>(), materials = Map<Text, Listed>()
+  var products = List<Product>(), positions = Map<Text, Size>(), materials = Map<Text, Listed>()
   var rows = input.rows<JobRow>(file)
   while rows.next() {
     row = rows.read<JobRow>()
@@ -28,7 +29,15 @@ pub fn read(file: File, tests: [Test]) -> Job {
     }
 
     product = positions.get_or_insert(key(row.product), products.size)
-    if product == products.size { products.push(row.product) }
+    if product == products.size { products.push(Product { name: row.product }) }
+
+    if toys_on_hand(rows) is some(count) {
+      if products[product].on_hand is some(earlier) and earlier != count {
+        fail rows.problem("{row.product} has {count} on hand here, but {earlier} in an earlier row")
+      }
+
+      products[product].on_hand = count
+    }
 
     edit listed =
       materials.get_or_insert(key(row.material), Listed { name: row.material, kind: row.kind })
@@ -45,6 +54,13 @@ pub fn read(file: File, tests: [Test]) -> Job {
 
   if materials.is_empty() { fail file.problem("there are no materials") }
   Job { products, materials: materials.map((_, listed) => listed.material()) }
+}
+
+// Only digits will do, since 1.000 may mean one or a thousand.
+fn toys_on_hand(rows: Rows) -> OnHand? {
+  cell = try rows.optional_cell("toys_on_hand")
+  if cell.parse_digits(10) is some(number) and OnHand.of(number) is some(count) { return count }
+  fail rows.problem("toys_on_hand must be a whole number from 0 to {max_on_hand}, in digits only")
 }
 
 pub fn separator(file: File) -> csv.Separator { input.separator_of<JobRow>(file) }

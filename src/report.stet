@@ -52,7 +52,7 @@ fn toys_sheet(job: Job, teardown: Teardown) -> Text {
 
   blocks = List.filled_by(
     job.products.size,
-    at => product_block(job.products[at], teardown.toys[at], rows[at]),
+    at => product_block(job.products[at].name, teardown.toys[at], rows[at]),
   )
   heading("Toys to take apart") + blocks.join("\n")
 }

@@ -28,7 +28,7 @@ fn product_block(tests: [Test], job: Job, verdicts: Verdicts, product: Size) -> 
     }
   }
 
-  "{replace_control_chars(job.products[product])}: {verdicts.products[product].word}\n"
+  "{replace_control_chars(job.products[product].name)}: {verdicts.products[product].word}\n"
     + indented_table(rows, [])
 }
 

@@ -1,7 +1,7 @@
 // Values that the tests of several modules start from.
 
 import ./bench { Portion, Reading, Run }
-import ./job { Job, Material, Product, Source }
+import ./job { Job, Material, OnHand, Product, Source }
 import ./lab { Analyte, KindRule, Level, Limit, Mass, Method, PoolGroup, Test }
 import ./pool { Member }
 
@@ -46,6 +46,11 @@ pub fn job_of(product_count: Size, sources: [List<(Size, Mass)>]) -> Job {
       sources: sources[at].map(((product, per_toy)) => Source { product, per_toy }),
     }),
   }
+}
+
+pub fn with_on_hand(take job: Job, counts: [OnHand?]) -> Job {
+  products = List.filled_by(counts.size, at => Product { ..job.products[at], on_hand: counts[at] })
+  Job { ..job, products }
 }
 
 // A sample with these materials and masses, and a reading or none for each analyte.

@@ -16,6 +16,7 @@ import ./lab { Test, is_complete }
 import ./lab_files
 import ./plan
 import ./report
+import ./shortage { Shortage }
 import ./verdict
 import ./verdict_report
 
@@ -100,9 +101,12 @@ fn sheets_for(files: lab_files.Files, job_table: File, output: Output = :plan) -
     :plan => report.text(lab.tests, job, plan.make(lab.tests, job))
     :form => form.text(lab.tests, job, plan.make(lab.tests, job), job_file.separator(job_table))
     :verdicts(results) => {
+      plan.check_toys(lab.tests, job)
       runs = bench_file.read(results, lab.tests, job)
       verdict_report.text(lab.tests, job, verdict.decide(lab.tests, job, runs))
     }
+  } catch Shortage(short) {
+    fail job_table.problem("{short}")
   }
 }
 

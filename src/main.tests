@@ -977,3 +977,29 @@ test "the form reads back once it's filled in, whatever is in a name" {
     .replace("Pb{mark}\n", "Pb{mark}90\n")
   expect tables.printed(:verdicts(File { name: "bench.csv", text: filled })).contains("1 pass.")
 }
+
+// ## Toys on hand
+
+// What's printed for these rows of the job, or the refusal.
+fn Tables.with_counts(self, job: Str, output: Output = :plan) -> Text {
+  job_table = @file("job.csv", "{job_header},toys_on_hand", job)
+  sheets_for(@lab(), job_table, output) catch problem { "{problem}" }
+}
+
+test "too few toys give no plan, no form and no verdicts" with scenarios {
+  option = each("", " --form", " --results bench.csv")
+  with_example(() => {
+    write_file("bench.csv", bench_header)
+    write_file("job.csv", "{job_header},toys_on_hand\nXe,Đỏ,ink,30,2\nVịt,Đỏ,ink,9.9,4\n")
+    expect run_command("lab job.csv{option}") == refused(
+      "job.csv: too few toys on hand for Đỏ, which needs 100.0 mg where they hold 99.6 mg"
+    )
+  })
+}
+
+test "a pool's reserves aren't given up to make the toys go round" {
+  tables = Tables {}
+  output = each(Output.plan, :form, :verdicts(tables.file("bench.csv", "no header", "")))
+  expect tables.with_counts("Xe,Đỏ,paint,150,1\nXe,Xanh,paint,149.9,", output)
+    == "job.csv: too few toys on hand for Xanh, which needs 150.0 mg where they hold 149.9 mg"
+}

@@ -6,6 +6,7 @@ import ./input { key }
 import ./job { Job, Material }
 import ./lab { Level, Mg, Test }
 import ./pool { Member, Sample }
+import ./shortage
 import ./supply
 import ./teardown { Teardown }
 import ./toy_search
@@ -13,25 +14,39 @@ import ./toy_search
 // `samples` has a list for each test.
 pub data Plan { samples: List<List<Sample>>, teardown: Teardown }
 
+// Fails if the toys on hand are too few.
 pub fn make(tests: [Test], job: Job) -> Plan {
   proved require every test in tests { lab.is_complete(test) }
-  claim result.samples.size == tests.size
-  claim every at, test in tests { covers(test, job, result.samples[at]) }
-  claim every at, test in tests { is_safe(test, job, result.samples[at]) }
-  claim every of_test in result.samples {
-    every sample in of_test { is_worth_running(sample) }
+  claim if succeeds { result.samples.size == tests.size }
+  claim if succeeds {
+    every at, test in tests { covers(test, job, result.samples[at]) }
+  }
+
+  claim if succeeds {
+    every at, test in tests { is_safe(test, job, result.samples[at]) }
+  }
+
+  claim if succeeds {
+    every of_test in result.samples {
+      every sample in of_test { is_worth_running(sample) }
+    }
   }
 
   // What is collected is what the samples and their reserves use, and the toys provide it.
-  claim every at, material in job.materials {
-    result.teardown.taken[at].sum().units == used(result.samples, at)
-      and teardown.provides(result.teardown.toys, material.sources, result.teardown.taken[at])
+  claim if succeeds {
+    every at, material in job.materials {
+      result.teardown.taken[at].sum().units == used(result.samples, at)
+        and teardown.provides(result.teardown.toys, material.sources, result.teardown.taken[at])
+    }
   }
 
-  claim result.teardown.toys.size == job.products.size and needs_every_toy(job, result)
+  claim if succeeds {
+    result.teardown.toys.size == job.products.size and needs_every_toy(job, result)
+  }
 
-  samples = tests.map(test => samples_for(test, job))
+  samples = all_samples(tests, job)
   needs = needs_of(job, samples)
+  shortage.check(job, needs)
   suggested = toy_search.suggest(job, needs)
   collected = teardown.collect(job, needs, suggested)
   prove every material in job.materials {
@@ -39,6 +54,15 @@ pub fn make(tests: [Test], job: Job) -> Plan {
   }
 
   Plan { samples, teardown: collected }
+}
+
+// Fails as `make` would, without the time that it takes to choose the toys.
+pub fn check_toys(tests: [Test], job: Job) {
+  proved require every test in tests { lab.is_complete(test) }
+
+  if job.products.any(product => product.on_hand is not none) {
+    shortage.check(job, needs_of(job, all_samples(tests, job)))
+  }
 }
 
 // With one toy fewer of any product, all the toys together would hold less of some material than
@@ -120,6 +144,12 @@ pub spec fn used_by(samples: [Sample], material: Int) -> Int {
   samples.sum(
     sample => times_in(sample.members, material) * (sample.portion.units + sample.reserve.units)
   )
+}
+
+fn all_samples(tests: [Test], job: Job) -> List<List<Sample>> {
+  proved require every test in tests { lab.is_complete(test) }
+
+  tests.map(test => samples_for(test, job))
 }
 
 fn samples_for(test: Test, job: Job) -> List<Sample> {

@@ -28,3 +28,8 @@ pub type OnHand = Int where 0 <= it <= max_on_hand
 pub data Product { name: Text, on_hand: OnHand? = none }
 
 pub data Job { products: List<Product>, materials: List<Material> }
+
+// The job as it would be with no numbers of toys on hand.
+pub fn Job.without_numbers(self) -> Job {
+  Job { ..self, products: @products.map(product => Product { name: product.name }) }
+}

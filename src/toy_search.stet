@@ -1,8 +1,8 @@
 // Looks for a small number of toys that yield what's needed of every material. Finding the smallest
 // is as hard as set cover, so this makes a greedy choice and then improves it. Nothing here decides
-// whether a plan is safe, since teardown.stet takes the answer only as a suggestion.
+// whether the toys provide what's taken, since teardown.stet takes the answer only as a suggestion.
 
-import ./job { Job }
+import ./job { Job, OnHand }
 import ./lab { Mg }
 import ./supply
 import ./teardown
@@ -10,8 +10,14 @@ import ./teardown
 // Masses here are in tenths of a milligram, and wide enough for any count of toys times any yield.
 type Part { material: Size, per_toy: i128 }
 
-// The job turned around, with a list of parts for each product. Only proofs read the other fields.
-type Catalog { products: List<List<Part>>, job: ProofOnly<Job>, needs: ProofOnly<List<Mg>> }
+// The job turned around, with a list of parts and a limit for each product. Only proofs read the
+// other fields.
+type Catalog {
+  products: List<List<Part>>,
+  on_hand: List<OnHand?>,
+  job: ProofOnly<Job>,
+  needs: ProofOnly<List<Mg>>,
+}
   claim @needs.size == @job.materials.size
   claim every product, parts in @products { lists(parts, product, @job) }
 
@@ -22,14 +28,34 @@ type Choice { toys: List<Int>, surplus: List<i128> }
 // Later rounds seldom save anything, and the limit bounds the time.
 const max_rounds = 8
 
-// Returns a count for each product. The toys are enough, and none of them could be left out.
+// Returns a count for each product. The toys are on hand, they are enough, and none of them could
+// be left out. The job has to have passed shortage.check.
 pub fn suggest(job: Job, needs: [Mg]) -> List<Int> {
+  require needs.size == job.materials.size
+  claim result.size == job.products.size
+  claim supply.is_enough(job, needs, result) and supply.has_no_spare(job, needs, result)
+
+  // A limit can steer the search even if it's never reached in the end, so try without them first.
+  usual = search(job.without_numbers(), needs)
+  if are_on_hand(job, usual) { usual } else { search(job, needs) }
+}
+
+fn are_on_hand(job: Job, toys: [Int]) -> Bool {
+  for at, product in job.products {
+    if product.on_hand is some(limit) and toys[at] > limit { return false }
+  }
+
+  true
+}
+
+fn search(job: Job, needs: [Mg]) -> List<Int> {
   require needs.size == job.materials.size
   claim result.size == job.products.size
   claim supply.is_enough(job, needs, result) and supply.has_no_spare(job, needs, result)
 
   catalog = Catalog {
     products: parts_by_product(job),
+    on_hand: job.products.map(product => product.on_hand),
     job: proof_only(job),
     needs: proof_only(needs),
   }
@@ -130,14 +156,22 @@ fn Choice.add(edit self, catalog: Catalog, product: Size, count: Int) {
   }
 }
 
+// How many of `wanted` more toys of the product are on hand.
+fn Choice.available(self, catalog: Catalog, product: Size, wanted: Int) -> Int {
+  limit = catalog.on_hand[product] else return wanted
+  min(wanted, limit - @toys[product])
+}
+
 // Adds the most useful toys until nothing is short.
 fn Choice.fill(edit self, catalog: Catalog, richest: [Int]) {
   proved require is_tallied(self, catalog)
   claim is_met(self, catalog)
 
+  var candidates = List.filled_by(@toys.size, product => product)
   while @surplus.any(amount => amount < 0) {
-    best = catalog.products.find_max_by(parts => @usefulness(parts, richest))
-      else panic("a shortage has a source")
+    candidates.retain(product => @available(catalog, product, 1) > 0)
+    best = candidates.max_by(product => @usefulness(catalog.products[product], richest))
+      else panic("a shortage has a source with toys left")
 
     // The product stays just as useful until one of its materials is within a toy of enough.
     whole_toys = catalog.products[best]
@@ -145,7 +179,7 @@ fn Choice.fill(edit self, catalog: Catalog, richest: [Int]) {
         .map(part => -@surplus[part.material] / part.per_toy)
         .min()
       else panic("a useful product eases a shortage")
-    @add(catalog, best, max(Int(whole_toys), 1))
+    @add(catalog, best, @available(catalog, best, max(Int(whole_toys), 1)))
   }
 }
 
@@ -197,6 +231,9 @@ fn Choice.trade_for(edit self, catalog: Catalog, product: Size) {
   var step = @toys.max() else return
   while step > 0 {
     invariant is_lean(self, catalog)
+
+    step = @available(catalog, product, step)
+    if step == 0 { return }
 
     var trial = copy self
     trial.add(catalog, product, step)

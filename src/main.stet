@@ -23,8 +23,9 @@ import ./verdict_report
 // Pools toy materials into lab samples, and prints the toys to take apart and the weighing sheets.
 data Options {
   lab: cli.File,  // a folder with tests.csv, analytes.csv, kinds.csv, limits.csv and history.csv
-  job: cli.File,  // a CSV file with the columns product, material, kind and mg_per_toy
-  form: Bool,  // print only a table in which to fill in the masses and readings
+  // a CSV file with the columns product, material, kind, mg_per_toy and any toys_on_hand
+  job: cli.File,
+  form: Bool,          // print only a table in which to fill in the masses and readings
   results: cli.File?,  // read that table, and print the verdicts and the retests
 } where not form or results is none, "--form and --results can't be given together"
 

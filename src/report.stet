@@ -2,7 +2,7 @@
 
 import printf { replace_control_chars }
 import unicode { Align }
-import ./job { Job }
+import ./job { Job, Product }
 import ./lab { Mg, Test }
 import ./plan { Plan }
 import ./pool { Member, Sample }
@@ -52,19 +52,21 @@ fn toys_sheet(job: Job, teardown: Teardown) -> Text {
 
   blocks = List.filled_by(
     job.products.size,
-    at => product_block(job.products[at].name, teardown.toys[at], rows[at]),
+    at => product_block(job.products[at], teardown.toys[at], rows[at]),
   )
   heading("Toys to take apart") + blocks.join("\n")
 }
 
-fn product_block(product: Str, toys: Int, rows: [List<Text>]) -> Text {
-  name = replace_control_chars(product)
+fn product_block(product: Product, toys: Int, rows: [List<Text>]) -> Text {
+  name = replace_control_chars(product.name)
   if toys == 0 {
     return "{name}: no toys, since its materials come from other products\n"
   }
 
   header: List<List<Text>> = [["Material", "Per toy mg", "Collect mg"]]
-  "{name}: {counted(toys, "toy")}\n" + indented_table(header + rows, [:left, :right, :right])
+  on_hand: Text = if product.on_hand is some(count) { " ({count} on hand)" } else { "" }
+  "{name}: {counted(toys, "toy")}{on_hand}\n"
+    + indented_table(header + rows, [:left, :right, :right])
 }
 
 // A test's samples are numbered from 1 in this order, which puts the pools first.

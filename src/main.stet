@@ -17,6 +17,7 @@ import ./lab_files
 import ./plan
 import ./report
 import ./shortage { Shortage }
+import ./supply
 import ./verdict
 import ./verdict_report
 
@@ -85,6 +86,20 @@ fn sheets_for(files: lab_files.Files, job_table: File, output: Output = :plan) -
   claim before report.text(_, planned_job, _) { has_no_doubt(files.history, planned_job) }
   claim before form.text(_, planned_job, _, _) { has_no_doubt(files.history, planned_job) }
   claim before verdict_report.text(_, judged_job, _) { has_no_doubt(files.history, judged_job) }
+
+  // No plan asks for more toys than the job has on hand, and too few of them stop the rest too.
+  claim before report.text(planned_tests, _, planned) {
+    job_file.read(job_table, planned_tests) returns read_job
+      and supply.is_on_hand(read_job, planned.teardown.toys)
+  }
+
+  claim before form.text(planned_tests, planned_job, _, _) {
+    not plan.lacks_toys(planned_tests, planned_job)
+  }
+
+  claim before verdict_report.text(judged_tests, judged_job, _) {
+    not plan.lacks_toys(judged_tests, judged_job)
+  }
 
   // The verdicts that are written out follow the rules for the samples that were read, so those in
   // promises.stet hold of them.

@@ -44,6 +44,10 @@ pub fn make(tests: [Test], job: Job) -> Plan {
     result.teardown.toys.size == job.products.size and needs_every_toy(job, result)
   }
 
+  // There's a plan unless the toys on hand are too few, and it asks for no more than those.
+  claim fails == lacks_toys(tests, job)
+  claim if succeeds { supply.is_on_hand(job, result.teardown.toys) }
+
   samples = all_samples(tests, job)
   needs = needs_of(job, samples)
   shortage.check(job, needs)
@@ -59,10 +63,20 @@ pub fn make(tests: [Test], job: Job) -> Plan {
 // Fails as `make` would, without the time that it takes to choose the toys.
 pub fn check_toys(tests: [Test], job: Job) {
   proved require every test in tests { lab.is_complete(test) }
+  claim fails == lacks_toys(tests, job)
 
   if job.products.any(product => product.on_hand is not none) {
     shortage.check(job, needs_of(job, all_samples(tests, job)))
   }
+}
+
+// All the toys on hand hold less of some material than the samples use.
+pub spec fn lacks_toys(tests: [Test], job: Job) -> Bool {
+  (every test in tests { lab.is_complete(test) })
+    and all_samples(tests, job) returns _
+    and any at, material in job.materials {
+      supply.is_short(job, material.sources, used(all_samples(tests, job), at))
+    }
 }
 
 // With one toy fewer of any product, all the toys together would hold less of some material than

@@ -2,6 +2,7 @@
 
 import ./job { Job, Source }
 import ./lab { Mg }
+import ./supply
 import ./teardown
 
 pub data Shortage { material: Text, need: Mg, held: Mg }
@@ -15,6 +16,7 @@ pub Shortage is Shown {
 // Fails at the first such material. `needs` has a mass for each of the job's.
 pub fn check(job: Job, needs: [Mg]) {
   require needs.size == job.materials.size and needs.all(need => need >= 0)
+  claim fails == supply.has_shortage(job, needs)
 
   for at, material in job.materials {
     need = needs[at]
@@ -26,9 +28,13 @@ pub fn check(job: Job, needs: [Mg]) {
 // How much of `need` the toys on hand yield. A product with no number yields all of it.
 fn held_up_to(need: Mg, job: Job, sources: [Source]) -> Mg {
   require need >= 0
+  claim (result < need) == supply.is_short(job, sources, need.units)
+  claim if result < need { result.units == supply.held(job, sources) }
 
   var held = Mg(0)
-  for source in sources {
+  for at, source in sources {
+    invariant held.units == min(need.units, supply.held(job, sources[..at]))
+
     toys = job.products[source.product].on_hand else return need
     held += teardown.yield_up_to(need - held, source, toys)
   }

@@ -20,6 +20,37 @@ pub spec fn has_no_spare(job: Job, needs: [Mg], toys: [Int]) -> Bool {
   }
 }
 
+// No count is above its product's number on hand.
+pub spec fn is_on_hand(job: Job, toys: [Int]) -> Bool {
+  toys.size == job.products.size and every at, product in job.products {
+    if product.on_hand is some(limit) { toys[at] <= limit }
+  }
+}
+
+// Every product that has the material has a number on hand, and all those toys yield less than
+// `need`.
+pub spec fn is_short(job: Job, sources: [Source], need: Int) -> Bool {
+  (every source in sources { job.products.get(source.product)?.on_hand is not none })
+    and held(job, sources) < need
+}
+
+// All that the toys on hand yield of one material, from the products that have a number.
+pub spec fn held(job: Job, sources: [Source]) -> Int {
+  sources.sum(source => (job.products.get(source.product)?.on_hand else 0) * source.per_toy.units)
+}
+
+pub spec fn has_shortage(job: Job, needs: [Mg]) -> Bool {
+  needs.size == job.materials.size
+    and any at, material in job.materials { is_short(job, material.sources, needs[at].units) }
+}
+
+// The harm of a refusal: if a material is short, no choice of the toys on hand would have been
+// enough.
+pub proof fn no_toys_would_do(job: Job, sources: [Source], need: Int, toys: [Int]) {
+  require is_short(job, sources, need) and is_on_hand(job, toys)
+  claim total(toys, sources) < need
+}
+
 // All that the toys yield of one material.
 pub spec fn total(toys: [Int], sources: [Source]) -> Int {
   sources.sum(source => (toys.get(source.product) else 0) * source.per_toy.units)

@@ -19,6 +19,8 @@ type Catalog {
   needs: ProofOnly<List<Mg>>,
 }
   claim @needs.size == @job.materials.size
+  claim @on_hand.size == @products.size == @job.products.size
+  claim every at, product in @job.products { @on_hand[at] == product.on_hand }
   claim every product, parts in @products { lists(parts, product, @job) }
 
 // `surplus` is what the toys yield of each material beyond its need, and is negative for a
@@ -29,11 +31,15 @@ type Choice { toys: List<Int>, surplus: List<i128> }
 const max_rounds = 8
 
 // Returns a count for each product. The toys are on hand, they are enough, and none of them could
-// be left out. The job has to have passed shortage.check.
+// be left out.
 pub fn suggest(job: Job, needs: [Mg]) -> List<Int> {
   require needs.size == job.materials.size
-  claim result.size == job.products.size
+  proved require not supply.has_shortage(job, needs)
+  claim supply.is_on_hand(job, result)
   claim supply.is_enough(job, needs, result) and supply.has_no_spare(job, needs, result)
+  claim if search(job.without_numbers(), needs) returns toys and supply.is_on_hand(job, toys) {
+    result == toys
+  }
 
   // A limit can steer the search even if it's never reached in the end, so try without them first.
   usual = search(job.without_numbers(), needs)
@@ -41,6 +47,9 @@ pub fn suggest(job: Job, needs: [Mg]) -> List<Int> {
 }
 
 fn are_on_hand(job: Job, toys: [Int]) -> Bool {
+  proved require toys.size == job.products.size
+  claim result == supply.is_on_hand(job, toys)
+
   for at, product in job.products {
     if product.on_hand is some(limit) and toys[at] > limit { return false }
   }
@@ -50,7 +59,8 @@ fn are_on_hand(job: Job, toys: [Int]) -> Bool {
 
 fn search(job: Job, needs: [Mg]) -> List<Int> {
   require needs.size == job.materials.size
-  claim result.size == job.products.size
+  proved require not supply.has_shortage(job, needs)
+  claim supply.is_on_hand(job, result)
   claim supply.is_enough(job, needs, result) and supply.has_no_spare(job, needs, result)
 
   catalog = Catalog {
@@ -131,6 +141,7 @@ fn parts_by_product(job: Job) -> List<List<Part>> {
 
 fn Choice.add(edit self, catalog: Catalog, product: Size, count: Int) {
   proved require is_tallied(self, catalog) and product < @toys.size and @toys[product] + count >= 0
+  proved require if catalog.on_hand[product] is some(limit) { @toys[product] + count <= limit }
   claim is_tallied(self, catalog)
   claim @toys == (old @toys).with_item_at(product, old @toys[product] + count)
   claim every material, amount in @surplus {
@@ -267,11 +278,12 @@ spec fn yield_of(parts: [Part], material: Int) -> Int {
   parts.sum(part => if part.material == material { part.per_toy } else { 0 })
 }
 
-// The surplus is right for the toys.
+// The toys are on hand, and the surplus is right for them.
 spec fn is_tallied(choice: Choice, catalog: Catalog) -> Bool {
   choice.toys.size == catalog.products.size
     and choice.surplus.size == catalog.needs.size
     and (every count in choice.toys { count >= 0 })
+    and supply.is_on_hand(catalog.job, choice.toys)
     and every at, material in catalog.job.materials {
       choice.surplus[at] == supply.total(choice.toys, material.sources) - catalog.needs[at].units
     }

@@ -20,8 +20,9 @@ That prints [example/plan.txt](example/plan.txt). One of its samples is:
       Pb                          18  __________
       Cd                          15  __________
 
-It exits with 1 and prints nothing if a table is wrong or can't be read, with 2 for a wrong command
-line, and with 3 if its output couldn't be written. Otherwise it exits with 0, whatever the verdicts.
+It exits with 1 and prints nothing if a table is wrong or can't be read, or if the toys on hand are too
+few. It exits with 2 for a wrong command line, and with 3 if its output couldn't be written. Otherwise
+it exits with 0, whatever the verdicts.
 
 ## The input
 The first argument is a folder of the lab's five standing tables, and the second is the job. Copy
@@ -38,6 +39,7 @@ example/ to start. Its numbers are only illustrations, and no limit is built in.
 | limits.csv | test, analyte, kind, limit_ppm | One row for each analyte and each kind of the test |
 | history.csv | material, test, analyte, result_ppm | A number, `ND`, or a form such as `<5`. The header alone will do |
 | the job | product, material, kind, mg_per_toy | One row for each material of each product |
+| | toys_on_hand | Optional. How many toys of the row's product you hold (0 to 1000000) |
 
 Save them as CSV in UTF-8. Cells may be separated by commas, with numbers such as `2.5`, or by
 semicolons, with numbers such as `2,5`. Masses have at most one decimal place, and ppm (mg/kg) at
@@ -60,6 +62,22 @@ The members of a pool give equal portions of one sample. For each analyte,
 so above, lead's is 90 ppm less 20%, divided by 4. A pool is only made if each retest reading is at
 least the detection limit. A fifth member would bring cadmium's to 12 ppm, where the instrument
 needs 14. One full sample of each member is kept back for its retest.
+
+## Toys on hand
+Put a product's `toys_on_hand` on any or all of its rows. A product with only blanks has no limit. A
+number that differs from an earlier one for that product is refused, and so is any other value.
+
+No more toys of a product are taken apart than are on hand, and its shared materials come from other
+products instead. If the plan without the numbers already fits them, its toys and masses stay as they
+are. A product's heading shows its number, as in `Xe đua: 5 toys (5 on hand)`, unless none of its toys
+are taken apart. If no heading does, check the column's name, since a misspelled one is ignored.
+
+The numbers don't change the pools, the weighing sheets, the form or the verdicts. So if all the toys
+on hand hold too little of a material, reserves included, the job is refused:
+
+    toypool: job.csv: too few toys on hand for Sơn vàng, which needs 166.6 mg where they hold 135.0 mg
+
+That stops `--form` and `--results` too, so **don't lower the numbers as you take the toys apart.**
 
 ## Past results
 A row of history.csv names a test and one of its analytes, but it counts in every test that measures
@@ -160,6 +178,9 @@ Past results:
 Masses and waste:
 - What is collected of a material equals its portions plus its reserves, and what is taken from a
   product never exceeds what the requested toys yield.
+- No plan asks for more toys of a product than its number on hand.
+- A job is refused for too few toys exactly when all those on hand hold less of some material than its
+  samples and reserves use. No choice of them would then be enough.
 - No requested toy is spare. With one fewer of any product, all the toys together would hold too
   little of some material.
 - No retest reading is needlessly low. One that was 0.0001 ppm higher would lose the margin or miss a
@@ -175,7 +196,7 @@ The form is made from such a plan. For any results that the program accepts:
   everything.
 - Each member of a sample needs that test and is there once, and each pool is of one group and within
   `max_pool`.
-- The check on accents stops the form and the verdicts too.
+- The check on accents stops the form and the verdicts too, and so do too few toys on hand.
 
 ### Where the proofs stop
 - They begin with the values that were read, and end with the plan or the verdicts before they're
@@ -198,10 +219,14 @@ verdicts are in src/promises.stet, src/verdict.stet and src/bench.stet.
 - The form's rows, the samples and analytes that are listed beside a verdict, the counts, and the
   retests with their sources. test/audit_verdicts.py compares the form and every line of the verdicts
   with a plain model, on random jobs and results.
+- Reading `toys_on_hand`, its refusals and its place in the headings. That the numbers leave the sheets,
+  the form, the verdicts and a plan that fits them as they are, and that a column of blanks changes
+  nothing. test/audit_on_hand.py compares random jobs with and without numbers.
 - That tests are saved. Without past results, the number of samples matched the fewest possible on
   small generated cases. With them, it's sometimes more.
-- That the total of toys is small. It matched the fewest possible on 200 small jobs, but on others
-  it's sometimes more.
+- That the total of toys is small. It matched the fewest possible on 200 small jobs, and on 200
+  whose numbers on hand changed the plan, but on others it's sometimes more.
 - Speed, which was measured by hand. 3,000 materials in 500 products take about a second, and 10,000
   in 2,000 about ten. A history of 500,000 rows takes about a second. The form takes as long as the
-  plan. Results of 200,000 rows take about two seconds, and 700,000 about six.
+  plan. Results of 200,000 rows take about two seconds, and 700,000 about six. With numbers on
+  hand, those 10,000 materials take up to half as long again, and add about eight seconds to `--results`.

@@ -158,50 +158,56 @@ Coverage and safety:
   are an equal share of one sample, rounded down to 0.1 mg.
 - Every material, pooled or alone, has a limit for each analyte of the test, and the instrument can
   detect that limit in a full sample.
-- Whatever a pool's members really contain, if one is at or over a limit, then the pool holds enough
-  of that analyte to detect, and its true level is above the retest reading. The margin is kept too.
+- No failure hides in a pool that's weighed as its sheet says. If one member is at or over a limit,
+  the pool holds enough of that analyte to detect, whatever the others contain. Its true level is
+  above the retest reading, by at least the lab's margin.
 - A material on its own gets a full sample and is judged by its own limits. Each member of a pool has
   a full sample in reserve.
 
 Past results:
-- If any row that was read from history.csv has a result at or above `alone_percent` of its
-  material's limit for that analyte in a test, that material isn't pooled in that test, whichever
-  test the row is from.
-- The highest of those rows is the one that counts, in whatever order they come. A row for an unknown
-  test or analyte gives no plan.
-- For every analyte, the highest past results of a pool's members don't add up to a retest.
+- A material isn't pooled in a test if any of its past results reaches `alone_percent` of its limit for
+  that analyte there. The result may be from any test.
+- A pool wouldn't need a retest even if every member repeated its highest past results.
 - In those rules, `<N` counts as N if N is above the detection limit of the row's own test and
   analyte, and otherwise as 0.
-- No plan is printed while a row's material isn't in the job, and its name is one in the job with all
-  the accents dropped, or the other way around. The check on accents refuses nothing else.
+- A past result for an unknown test or analyte gives no plan.
+- There is no plan, form or verdict if history.csv has a material that isn't in the job, and its name
+  is one in the job with all the accents dropped, or the other way around. This check refuses nothing else.
 
 Masses and waste:
 - What is collected of a material equals its portions plus its reserves, and what is taken from a
   product never exceeds what the requested toys yield.
 - No plan asks for more toys of a product than its number on hand.
 - A job is refused for too few toys exactly when all those on hand hold less of some material than its
-  samples and reserves use. No choice of them would then be enough.
+  samples and reserves use. That's with the pools that the program chose, so the toys might still be
+  enough to test that material alone.
+- That refusal stops the form and the verdicts too. The pools are chosen afresh on each run, so even a
+  new row in history.csv can bring it on.
 - No requested toy is spare. With one fewer of any product, all the toys together would hold too
   little of some material.
 - No retest reading is needlessly low. One that was 0.0001 ppm higher would lose the margin or miss a
   member at its limit.
 
-The form is made from such a plan. For any results that the program accepts:
+Verdicts, for any results that the program accepts:
 - Each material and each product gets the verdict that the rules above give it.
 - A material passes a test only if, for every analyte, some sample shows it within its limit, even if
   all that the sample held came from it.
 - A product passes only if all its materials pass every required test.
-- No added sample cancels the failure of a material or a product.
+- No sample that's added to the results under a new name cancels the failure of a material or a product.
 - With just the plan's samples and masses, plain readings at or below the sheet's figures pass
   everything.
 - Each member of a sample needs that test and is there once, and each pool is of one group and within
   `max_pool`.
-- The check on accents stops the form and the verdicts too, and so do too few toys on hand.
 
 ### Where the proofs stop
 - They begin with the values that were read, and end with the plan or the verdicts before they're
-  printed. They don't say that those values are the ones in the files, or that every row was read.
+  printed. They don't say that every row was read, or that each value, such as a limit or a number on
+  hand, is the one that the files give for that kind or product.
+- They take the results' word for what was in each sample. If one row of a pool of two is missing, the
+  other member is judged as if it had been alone, and may wrongly pass. Only one file of results is
+  read: the last, if you give `--results` twice.
 - They take it as given which spellings are the same name, and what a name is without its accents.
+  `Xe đua` and `Xe dua` are two products, each with its own number on hand and its own verdict.
 - They cover the plans and verdicts that are made. They don't say that good tables are accepted, or that a run
   never stops on an internal error. Overflow is checked as the program runs, and stops it with no output.
 

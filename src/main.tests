@@ -978,6 +978,42 @@ test "the form reads back once it's filled in, whatever is in a name" {
   expect tables.printed(:verdicts(File { name: "bench.csv", text: filled })).contains("1 pass.")
 }
 
+fn lead_in_coatings() -> Tables {
+  Tables {
+    tests: "Metals,100,10,5,20,50",
+    analytes: "Metals,Pb,10",
+    kinds: "Metals,paint,coatings\nMetals,ink,coatings",
+    limits: "Metals,Pb,paint,90\nMetals,Pb,ink,90",
+  }
+}
+
+const five_inks = "Bút,A,ink,500\nBút,B,ink,500\nBút,C,ink,500\nBút,D,ink,500\nBút,E,ink,500"
+
+const too_heavy = "the masses in sample 1 of Metals add up to more than 1.5 times its sample_mg"
+
+test "a mass of 50.0 that's typed as 500 doesn't clear a member of a pool" {
+  bench = """
+    Metals,1,A,500,,
+    Metals,1,B,50,,
+    Metals,1,,,Pb,60
+    Metals,1b,B,100,,
+    Metals,1b,,,Pb,ND
+    """
+  expect lead_in_coatings().verdicts("Bút,A,ink,500\nBút,B,ink,500", bench)
+    == "bench.csv, line 3: {too_heavy}"
+}
+
+test "a pool is refused at the line that makes it too heavy, before it's fully weighed or read" {
+  bench = """
+    Metals,1,A,75,,
+    Metals,1,B,,,
+    Metals,1,C,75,,
+    Metals,1,D,0.1,,
+    Metals,1,E,20,,
+    """
+  expect lead_in_coatings().verdicts(five_inks, bench) == "bench.csv, line 5: {too_heavy}"
+}
+
 // ## Toys on hand
 
 // What's printed for these rows of the job, or the refusal.

@@ -132,14 +132,23 @@ fn Listed.run(self) -> Run {
   Run { name: @name, portions: @portions, readings: @readings }
 }
 
-// Each member needs the test and is there once, and a pool is of one group and within max_pool.
+// Each member needs the test and is there once, and a pool is of one group, within max_pool and not
+// too heavy.
 pub spec fn is_allowed(test: Test, job: Job, portions: [Portion]) -> Bool {
-  portions.size <= test.method.max_pool and every at, portion in portions {
-    rule_for(test, job, portion) is some(rule)
-      and (portions.size == 1
-        or (rule.group is not none and rule.group == rule_for(test, job, portions[0])?.group))
-      and every earlier in 0..at { portions[earlier].material != portion.material }
-  }
+  portions.size <= test.method.max_pool
+    and not is_heavy_pool(test, portions)
+    and every at, portion in portions {
+      rule_for(test, job, portion) is some(rule)
+        and (portions.size == 1
+          or (rule.group is not none and rule.group == rule_for(test, job, portions[0])?.group))
+        and every earlier in 0..at { portions[earlier].material != portion.material }
+    }
+}
+
+// Whether two or more members weigh more than 1.5 full samples. A blank mass adds nothing.
+pub spec fn is_heavy_pool(test: Test, portions: [Portion]) -> Bool {
+  portions.size >= 2
+    and portions.sum(portion => bench.mass_of(portion)) * 10 > test.method.sample.units * 15
 }
 
 pub spec fn rule_for(test: Test, job: Job, portion: Portion) -> KindRule? {

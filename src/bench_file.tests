@@ -129,6 +129,29 @@ test "a kind with no group is only accepted alone" {
   expect refusal_of_pool([first, second]) == "3: m{second} can't be pooled with m{first} for Lead"
 }
 
+const too_heavy = "the masses in sample 1 of Lead add up to more than 1.5 times its sample_mg"
+
+// In tenths of a milligram, with 0 for a blank. A full sample is 1000.
+const edge_masses: [Int] = [0, 1, 500, 750, 1000, 1499, 1500, 1501, 10_000_000_000]
+
+test "a sample is refused at the first line where it's a pool of over 150 mg, and only then" {
+  masses = List.filled_by(each(1..=3), _ => each(edge_masses))
+  var rows = "", total = 0, expected = "accepted"
+  for at, tenths in masses {
+    cell: Text = if tenths == 0 { "" } else { "{tenths / 10}.{tenths % 10}" }
+
+    // Neither another sample nor another test adds to this one.
+    rows.add("Lead,2,m{at},50,,\nAzo,1,m{at},50,,\nLead,1,m{at},{cell},,\n")
+    total += tenths
+    if at > 0 and total > 1500 and expected == "accepted" {
+      expected = "{rows.lines().size + 1}: {too_heavy}"
+    }
+  }
+
+  if not masses.has(0) and each(true, false) { rows.add("Lead,1,,,Pb,ND") }
+  expect refusal(rows) == expected
+}
+
 test "a reading needs its sample's members and all their masses" {
   expect refusal("Lead,1,,,Pb,\nLead,2,m0,,,\nLead,2,,,Pb,") == "accepted"
   expect refusal("Azo,1,m0,100,,\nLead,1,,,Pb,ND") == "3: sample 1 has a reading but no members"

@@ -110,6 +110,15 @@ fn sheets_for(files: lab_files.Files, job_table: File, output: Output = :plan) -
       and every test in judged_tests { is_complete(test) }
   }
 
+  // None of those samples is a pool that weighs more than 1.5 full samples.
+  claim before verdict_report.text(judged_tests, judged_job, _) {
+    output is :verdicts(table)
+      and bench_file.read(table, judged_tests, judged_job) returns read_runs
+      and every at, test in judged_tests {
+        every run in read_runs[at] { not bench_file.is_heavy_pool(test, run.portions) }
+      }
+  }
+
   lab = lab_files.read(files)
   job = job_file.read(job_table, lab.tests)
   accents.check(files.history, lab.results, job)

@@ -97,7 +97,7 @@ def run(seed, *sizes, tops_up=False):
     order = audit.write_input(rng, tests, kind_of, per_toy)
     job = audit_verdicts.Job(tests, kind_of, per_toy, *(list(dict.fromkeys(names)) for names in zip(*order)))
     planned = list(audit_verdicts.planned_runs(job, toypool()))
-    audit_verdicts.audit_results(rng, job, list(audit_verdicts.random_runs(rng, job, planned)))
+    audit_verdicts.audit_random_results(rng, job, planned)
     usual = [toypool(*options) for options in OPTIONS]
 
     toys, collected = toys_in(usual[0])

@@ -37,6 +37,10 @@ def level(test, run, analyte):
     return max(floor, reading.ppm if isinstance(reading, Below) else reading)
 
 
+def is_too_heavy(test, run):
+    return len(run.masses) >= 2 and sum(mass or 0 for mass in run.masses.values()) > test.sample * 3 / 2
+
+
 def is_read(run, analyte):
     return run.readings.get(analyte, "") != ""
 
@@ -167,18 +171,24 @@ def random_runs(rng, job, planned):
             yield random_run(rng, job, run.test, name, list(dict.fromkeys(pool))[:test.max_pool])
 
 
-def audit_results(rng, job, runs):
-    """Saves the samples' rows in any order, with their names retyped. Returns the report."""
+def write_results(rng, runs):
+    """Saves the samples' rows in any order, with their names retyped. Returns the rows."""
     rows = [(run, material, mass, "", "") for run in runs for material, mass in run.masses.items()]
     rows += [(run, "", "", analyte, reading) for run in runs for analyte, reading in run.readings.items()]
-    first_met, typed = {}, []
-    for run, material, mass, analyte, reading in audit.shuffled(rng, rows):
-        name = audit.retyped(rng, run.name) if (run.test, run.name) in first_met else run.name
-        first_met.setdefault((run.test, run.name), run)
+    rows, met, typed = audit.shuffled(rng, rows), set(), []
+    for run, material, mass, analyte, reading in rows:
+        name = audit.retyped(rng, run.name) if (run.test, run.name) in met else run.name
+        met.add((run.test, run.name))
         test, material, analyte = (audit.retyped(rng, each) for each in [run.test, material, analyte])
         typed.append((test, name, material, mass, analyte, reading))
     audit.write_table(rng, "bench.csv", COLUMNS, typed)
+    return rows
 
+
+def audit_results(rng, job, runs):
+    """Returns the report."""
+    rows = write_results(rng, runs)
+    first_met = {(run.test, run.name): run for run, *_ in rows}
     start = time.monotonic()
     report = toypool("--results", "bench.csv")
     if len(rows) > 100_000:
@@ -191,11 +201,33 @@ def audit_results(rng, job, runs):
     return report
 
 
+def audit_heavy_pool(rng, job, runs):
+    """The results are refused for the pool that's the first to get too heavy. Returns the refusal."""
+    so_far = {(run.test, run.name): run._replace(masses={}) for run in runs}
+    for run, material, mass, _, _ in write_results(rng, runs):
+        if material:
+            so_far[run.test, run.name].masses[material] = mass
+        if is_too_heavy(job.tests[run.test], so_far[run.test, run.name]):
+            break
+    ran = subprocess.run([os.environ["PROGRAM"], "lab", "job.csv", "--results", "bench.csv"], capture_output=True)
+    assert (ran.returncode, ran.stdout) == (1, b""), "a pool that's too heavy wasn't refused"
+    assert f"the masses in sample {run.name} of {run.test} add up" in ran.stderr.decode(), "a wrong refusal"
+    return ran.stderr.decode()
+
+
+def audit_random_results(rng, job, planned):
+    """Returns any refusal of the pools that are too heavy, and then the report without those."""
+    runs = list(random_runs(rng, job, planned))
+    accepted = [run for run in runs if not is_too_heavy(job.tests[run.test], run)]
+    refusal = audit_heavy_pool(rng, job, runs) if accepted != runs else ""
+    return refusal + audit_results(rng, job, accepted)
+
+
 Job = namedtuple("Job", "tests kind_of per_toy products materials")
 
 
 def run(seed, *sizes):
-    """Audits one random job, and returns its report for random results."""
+    """Audits one random job, and returns what it prints for random results."""
     rng = random.Random(seed)
     tests, kind_of, per_toy = audit.random_job(rng, *sizes)
     order = audit.write_input(rng, tests, kind_of, per_toy)
@@ -206,13 +238,13 @@ def run(seed, *sizes):
         audit_form(job, planned)
         as_planned = audit_results(rng, job, planned)
         assert f"0 fail, 0 retest, 0 waiting, {len(products)} pass." in as_planned, "the sheet's figures don't pass"
-        return audit_results(rng, job, list(random_runs(rng, job, planned)))
+        return audit_random_results(rng, job, planned)
     except AssertionError as error:
         raise AssertionError(f"seed {seed}: {error}") from error
 
 
 if __name__ == "__main__":
     reports = "".join(run(seed, 1 + seed % 20, 1 + seed % 7, 1 + seed % 3, 1 + seed % 4) for seed in range(150))
-    for words in [f": {verdict}\n" for verdict in VERDICTS] + ["reserve", "collect more", "None."]:
+    for words in [f": {verdict}\n" for verdict in VERDICTS] + ["reserve", "collect more", "None.", "add up"]:
         assert reports.count(words) > 10, f"the random results hardly ever print {words!r}"
     run(0, 3000, 500, 5, 19)

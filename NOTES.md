@@ -46,6 +46,10 @@ With numbers of toys on hand:
 19. If the plan without the numbers fits them, its toys and masses are the ones that are used.
 20. The numbers never change the pools, the weighing sheets, the form's rows or a verdict.
 
+Against slips in typing:
+
+21. No verdict is given from a pool that weighs more than 1.5 full samples.
+
 ## Other rules
 - One name is one material. If products share it, it's tested once, and a product whose materials all
   come from others has no toy taken apart. Batches that must be tested apart need different names.

@@ -134,12 +134,16 @@ comes from the `reserve` if the material's only sample in that test is a pool, a
 - A material or an analyte twice in one sample.
 - A row with both a material and an analyte, or neither, or with its value in the other's column.
 - A pool beyond `max_pool`, or of kinds that aren't allowed together.
+- A pool whose masses add up to more than 1.5 times `sample_mg`, even before it's read. A blank mass
+  adds nothing, and a material alone may have any mass.
 - A reading for a sample with no members or a blank mass.
 
 ### Limits to watch for
 - **A high pool isn't questioned if its members then pass alone.** One sample that clears a material is
   enough. A pool of two that reads 500 ppm, followed by two retests that read `ND`, gives two passes
   and no warning.
+- **A smaller slip in a mass isn't caught.** If one of two 50.0 mg portions is typed as `90.0`, the pool
+  is still within 1.5 times a 100 mg sample, and that member may be cleared when it needs a retest.
 - **A reading with a thousands mark may be read as a small one.** Between commas, `1.200` is 1.2 ppm,
   and so is `1,200` between semicolons. That passes a material even if 1200 was meant.
 - **`reserve` doesn't always mean that there is one.** It goes by the samples in the results. If the
@@ -198,6 +202,7 @@ Verdicts, for any results that the program accepts:
   everything.
 - Each member of a sample needs that test and is there once, and each pool is of one group and within
   `max_pool`.
+- No verdict is given from a pool whose masses add up to more than 1.5 times `sample_mg`.
 
 ### Where the proofs stop
 - They begin with the values that were read, and end with the plan or the verdicts before they're
@@ -222,6 +227,7 @@ verdicts are in src/promises.stet, src/verdict.stet and src/bench.stet.
 - Printing. test/audit.py runs the program on random jobs, with repeated past results and retyped
   names. It checks every number, remark and heading of the sheets against the input tables.
 - Gathering the rows of the results into samples, reading `>N`, and the other refusals of the results.
+  That a pool is only refused for its mass if it's too heavy, and the line that's given.
 - The form's rows, the samples and analytes that are listed beside a verdict, the counts, and the
   retests with their sources. test/audit_verdicts.py compares the form and every line of the verdicts
   with a plain model, on random jobs and results.

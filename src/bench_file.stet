@@ -106,6 +106,14 @@ fn Listed.add_portion(edit self, row: Place, test: Test, job: Job, portion: Port
     }
   }
 
+  // A mass that was typed too large would make its member's share look safe.
+  total = @portions.sum(each => each.mass?.units else 0) + (portion.mass?.units else 0)
+  if not @portions.is_empty() and total * 2 > test.method.sample.units * 3 {
+    fail row.problem(
+      "the masses in sample {@name} of {test.name} add up to more than 1.5 times its sample_mg"
+    )
+  }
+
   @portions.push(portion)
 }
 

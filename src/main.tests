@@ -642,6 +642,22 @@ test "--results needs a file that can be read, and can't be given with --form" w
   })
 }
 
+const results_twice =
+  "toypool: --results can only be given once, so put all the rows in one file (see --help)\n"
+
+test "a failure in Monday's results isn't lost behind Tuesday's" with scenarios {
+  with_example(() => {
+    write_file("job.csv", "{job_header}\nBút,A,ink,500")
+    write_file("monday.csv", "{bench_header}\nMetals,1,A,100,,\nMetals,1,,,Pb,140")
+    write_file(
+      "tuesday.csv",
+      "{bench_header}\nMetals,2,A,100,,\nMetals,2,,,Pb,80\nMetals,2,,,Cd,ND",
+    )
+    expect run_command("lab job.csv --results monday.csv --results tuesday.csv")
+      == CommandResult { exit_code: 2, stderr: results_twice }
+  })
+}
+
 test "a blank form leaves everything waiting, and a failure still exits with 0" with scenarios {
   with_example(() => {
     blank_form = run_command("lab job.csv --form").stdout

@@ -658,6 +658,33 @@ test "a failure in Monday's results isn't lost behind Tuesday's" with scenarios 
   })
 }
 
+table Argument | typed: Str {
+  form         | "--form"
+  monday       | "--results monday.csv"
+  joined       | "--results=monday.csv"
+  tuesday      | "--results tuesday.csv"
+  missing      | "--results missing.csv"
+}
+
+test "every file of results that's named is read, or the command line is refused" with scenarios {
+  options = List.filled_by(each(1..=3), _ => each(Argument.all))
+  var words = options.map(option => option.typed)
+  words.insert(each(0, 1), "lab job.csv")
+  with_example(() => {
+    for name in ["monday.csv", "tuesday.csv"] { write_file(name, "no header") }
+    ran = run_command(words.join(" "))
+    match options.filter(option => option != :form) {
+      [] => expect ran == run_command("lab job.csv --form")
+      [_] if options.has(:form) => expect ran.exit_code == 2 and ran.stdout == ""
+      [only] => {
+        name = only.typed.trim_prefix("--results")[1..]
+        expect ran.exit_code == 1 and ran.stderr.starts_with("toypool: {name}: ")
+      }
+      else => expect ran == CommandResult { exit_code: 2, stderr: results_twice }
+    }
+  })
+}
+
 test "a blank form leaves everything waiting, and a failure still exits with 0" with scenarios {
   with_example(() => {
     blank_form = run_command("lab job.csv --form").stdout

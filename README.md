@@ -96,9 +96,10 @@ and so is a name with only some of its accents, such as `Sơn do`.
     tmp/main example/lab example/job.csv --form > bench.csv
     tmp/main example/lab example/job.csv --results bench.csv
 
-The two options can't be given together, and both refuse any tables that would get no plan. `--form`
-prints a table of the sheets' samples, with a byte order mark and the job's separator. Fill in a mass
-for each material and a reading for each analyte, and leave blank what isn't in yet:
+The two options can't be given together, and both refuse any tables that would get no plan. `--results`
+can only be given once, so put all the rows in one file. `--form` prints a table of the sheets' samples,
+with a byte order mark and the job's separator. Fill in a mass for each material and a reading for each
+analyte, and leave blank what isn't in yet:
 
     test,sample,material,weighed_mg,analyte,reading_ppm
     Metals,4,Trục thép,100.2,,
@@ -209,8 +210,7 @@ Verdicts, for any results that the program accepts:
   printed. They don't say that every row was read, or that each value, such as a limit or a number on
   hand, is the one that the files give for that kind or product.
 - They take the results' word for what was in each sample. If one row of a pool of two is missing, the
-  other member is judged as if it had been alone, and may wrongly pass. Only one file of results is
-  read: the last, if you give `--results` twice.
+  other member is judged as if it had been alone, and may wrongly pass.
 - They take it as given which spellings are the same name, and what a name is without its accents.
   `Xe đua` and `Xe dua` are two products, each with its own number on hand and its own verdict.
 - They cover the plans and verdicts that are made. They don't say that good tables are accepted, or that a run
@@ -222,6 +222,7 @@ verdicts are in src/promises.stet, src/verdict.stet and src/bench.stet.
 ## What's only tested
 - Reading the tables' rows and numbers, including `ND`, the number in `<5` and the marks for a kind
   that's never pooled.
+- The command line, including that a second `--results` is refused.
 - Which spellings match, dropping accents, which row and names a refusal gives, and refusing the other
   mistakes that NOTES.md lists.
 - Printing. test/audit.py runs the program on random jobs, with repeated past results and retyped

@@ -149,7 +149,15 @@ spec fn has_no_doubt(history: File, job: Job) -> Bool {
 }
 
 fn main() -> u8 {
-  options = cli.read<Options>("toypool") catch e { return cli.report(e) }
+  options = cli.read<Options>("toypool", reject_repeats: true) catch e {
+    if e.reason is not :repeated { return cli.report(e) }
+
+    // Only an option that takes a value counts as repeated, and --results is the only one.
+    return cli.report(
+      cli.invalid("toypool", "--results can only be given once, so put all the rows in one file")
+    )
+  }
+
   sheets = requested_sheets(options) catch problem {
     return io.report(1, "toypool: {system.unquoted_line("{problem}")}")
   }

@@ -1057,6 +1057,33 @@ test "a pool is refused at the line that makes it too heavy, before it's fully w
   expect lead_in_coatings().verdicts(five_inks, bench) == "bench.csv, line 5: {too_heavy}"
 }
 
+// ## Products and their accents
+
+fn twins(line: Int, later: Str, earlier: Str) -> Text {
+  "job.csv, line {line}: the product {later} differs from an earlier row's {earlier} only by accents"
+}
+
+test "Xe đua doesn't pass while its failing material is under Xe dua" {
+  bench = "Metals,1,A,100,,\nMetals,1,,,Pb,ND\nMetals,2,B,100,,\nMetals,2,,,Pb,140"
+  expect lead_in_coatings().verdicts("Xe đua,A,ink,500\nXe dua,B,ink,500", bench)
+    == twins(3, "Xe dua", "Xe đua")
+}
+
+test "the first product that's there with and without accents stops every output" with scenarios {
+  option = each("", " --form", " --results bench.csv")
+  job = """
+    XE DUA,Sơn đỏ,paint,200
+    Vịt tắm,Sơn đỏ,paint,200
+    Xe đua,Sơn vàng,paint,200
+    Vit tam,Sơn cam,paint,200
+    """
+  with_example(() => {
+    write_file("bench.csv", bench_header)
+    write_file("job.csv", "{job_header}\n{job}")
+    expect run_command("lab job.csv{option}") == refused(twins(4, "Xe đua", "XE DUA"))
+  })
+}
+
 // ## Toys on hand
 
 // What's printed for these rows of the job, or the refusal.

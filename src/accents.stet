@@ -3,7 +3,7 @@
 import unicode
 import ./history { PastResult }
 import ./input { File, Place, key }
-import ./job { Job }
+import ./job { Job, Product }
 
 // Fails at the first row that's in doubt. Nobody can be sure whether it's for the job's material,
 // so it can be neither counted nor skipped.
@@ -46,6 +46,15 @@ pub spec fn is_in_doubt(past: PastResult, job: Job) -> Bool {
     and any material in job.materials {
       past.material.key == plain(material.key) or plain(past.material.key) == material.key
     }
+}
+
+// Whether one product's name is another's with all its accents dropped.
+pub spec fn has_twins(products: [Product]) -> Bool {
+  any accented in products {
+    any bare in products {
+      key(bare.name) != key(accented.name) and key(bare.name) == plain(key(accented.name))
+    }
+  }
 }
 
 // Takes a name's key, and returns the key that it would have if it were typed with no accents.

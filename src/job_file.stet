@@ -1,6 +1,7 @@
 // Reads the job, which has a row for each material of each product.
 
 import csv { Csv }
+import ./accents
 import ./input { File, Name, Rows, key }
 import ./job { Job, Material, OnHand, Product, Source, max_on_hand }
 import ./lab { Mass, Test }
@@ -16,6 +17,8 @@ pub fn read(file: File, tests: [Test]) -> Job {
   claim if succeeds {
     every material in result.materials { job.has_keys(material) }
   }
+
+  claim if succeeds { not accents.has_twins(result.products) }
 
   var products = List<Product>(), positions = Map<Text, Size>(), materials = Map<Text, Listed>()
   var rows = input.rows<JobRow>(file)

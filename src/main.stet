@@ -87,6 +87,11 @@ fn sheets_for(files: lab_files.Files, job_table: File, output: Output = :plan) -
   claim before form.text(_, planned_job, _, _) { has_no_doubt(files.history, planned_job) }
   claim before verdict_report.text(_, judged_job, _) { has_no_doubt(files.history, judged_job) }
 
+  // Nor while the job has a product both with its accents and without them.
+  claim before report.text(_, planned_job, _) { not accents.has_twins(planned_job.products) }
+  claim before form.text(_, planned_job, _, _) { not accents.has_twins(planned_job.products) }
+  claim before verdict_report.text(_, judged_job, _) { not accents.has_twins(judged_job.products) }
+
   // No plan asks for more toys than the job has on hand, and too few of them stop the rest too.
   claim before report.text(planned_tests, _, planned) {
     job_file.read(job_table, planned_tests) returns read_job

@@ -1084,6 +1084,26 @@ test "the first product that's there with and without accents stops every output
   })
 }
 
+test "a job is refused for just such pairs of products, and for the first" (
+  first: Paint,
+  others: Paints,
+) {
+  products = [first] + others
+  typed = products.map(product => Text(each(product.spelled, product.retyped)))
+  job = List.filled_by(typed.size, at => "{typed[at]},m{at},ink,500").join("\n")
+  printed = lead_in_coatings().verdicts(job, "")
+
+  for at, later in products {
+    earlier = products[..at].find_where(
+      other => other != later and (other.bare == later.spelled or other.spelled == later.bare)
+    ) else continue
+    expect printed == twins(at + 2, typed[at], typed[earlier])
+    return
+  }
+
+  expect printed.contains(" {Set.of(products).size} waiting, ")
+}
+
 // ## Toys on hand
 
 // What's printed for these rows of the job, or the refusal.

@@ -49,6 +49,8 @@ With numbers of toys on hand:
 Against slips in typing:
 
 21. No verdict is given from a pool that weighs more than 1.5 full samples.
+22. No plan, form or verdict is given for a job that has a product both with its accents and without
+    them.
 
 ## Other rules
 - One name is one material. If products share it, it's tested once, and a product whose materials all
@@ -65,7 +67,8 @@ Against slips in typing:
   `-`, and curly quotes as straight ones.
 - Dropping a name's accents drops those of any language, as in `ü`, and turns `đ` into `d`. A refusal
   under rule 11 gives the first such row, whatever its result, and the first of the job's names that
-  fits.
+  fits. One under rule 22 gives the first row that makes such a pair, and the first earlier product
+  that fits.
 - A weighing sheet marks each likely failure. It marks any other material "no past results" if none
   of its rows names that test, even if rows from other tests count there.
 - Portions are rounded down to 0.1 mg. If that leaves a pool lighter than a full sample, its detection

@@ -49,6 +49,11 @@ their case. Other columns are ignored, but no two may have the same name.
 A kind has no group if its pool_group is blank, has no letter or digit in it (such as `-`), or is
 `none`, `no`, `n/a`, `NA`, `không` or `khong`. Any other text names a group, even `0`.
 
+A job is refused if one product's name is another's with all its accents dropped, as with `Xe đua` and
+`Xe dua`. Spell the two alike if they are one product, and rename one if they aren't. `Bàn` and `Bán`
+are two products, and `Tím` and `Tim` two materials. **Other misspellings are still missed,** and so is a
+name with only some of its accents, such as `Vịt tam`. Each is a product with a verdict of its own.
+
 **Spell each kind and analyte with the same accents everywhere.** Those that differ by accents are
 different, and nothing warns of it. If kinds.csv has `nhua` for one test and `nhựa` for another, a
 material of either kind gets only one of the two. A past result for `Chì` doesn't count in a test
@@ -168,6 +173,7 @@ Coverage and safety:
   above the retest reading, by at least the lab's margin.
 - A material on its own gets a full sample and is judged by its own limits. Each member of a pool has
   a full sample in reserve.
+- There is no plan, form or verdict if one product's name is another's with all its accents dropped.
 
 Past results:
 - A material isn't pooled in a test if any of its past results reaches `alone_percent` of its limit for
@@ -212,7 +218,7 @@ Verdicts, for any results that the program accepts:
 - They take the results' word for what was in each sample. If one row of a pool of two is missing, the
   other member is judged as if it had been alone, and may wrongly pass.
 - They take it as given which spellings are the same name, and what a name is without its accents.
-  `Xe đua` and `Xe dua` are two products, each with its own number on hand and its own verdict.
+  `Vịt tắm` and `Vịt tam` are two products, each with its own number on hand and its own verdict.
 - They cover the plans and verdicts that are made. They don't say that good tables are accepted, or that a run
   never stops on an internal error. Overflow is checked as the program runs, and stops it with no output.
 
@@ -224,7 +230,7 @@ verdicts are in src/promises.stet, src/verdict.stet and src/bench.stet.
   that's never pooled.
 - The command line, including that a second `--results` is refused.
 - Which spellings match, dropping accents, which row and names a refusal gives, and refusing the other
-  mistakes that NOTES.md lists.
+  mistakes that NOTES.md lists. That products which differ in any other way are accepted.
 - Printing. test/audit.py runs the program on random jobs, with repeated past results and retyped
   names. It checks every number, remark and heading of the sheets against the input tables.
 - Gathering the rows of the results into samples, reading `>N`, and the other refusals of the results.

@@ -1,4 +1,5 @@
-// Finds past results that may belong to one of the job's materials, but for their accents.
+// Finds names that may be one, but for their accents: a past result's material and one of the
+// job's, or two products.
 
 import unicode
 import ./history { PastResult }
@@ -58,7 +59,7 @@ pub spec fn has_twins(products: [Product]) -> Bool {
 }
 
 // Takes a name's key, and returns the key that it would have if it were typed with no accents.
-fn plain(name_key: Str) -> Text {
+pub fn plain(name_key: Str) -> Text {
   var letters = ""
   for c in unicode.nfd(name_key).chars {
     match c {

@@ -2,7 +2,7 @@
 
 import csv { Csv }
 import ./accents
-import ./input { File, Name, Rows, key }
+import ./input { File, Name, Place, Rows, key }
 import ./job { Job, Material, OnHand, Product, Source, max_on_hand }
 import ./lab { Mass, Test }
 
@@ -13,6 +13,18 @@ JobRow is Csv
 // A material as the rows so far describe it. `per_toy` is keyed by the product's position.
 type Listed { name: Text, kind: Text, per_toy: Map<Size, Mass> = Map() }
 
+// The products of the rows so far. `by_key` has their positions, and `by_plain_key` has the first
+// for each name with its accents dropped.
+type Products {
+  list: List<Product> = [],
+  by_key: Map<Text, Size> = Map(),
+  by_plain_key: Map<Text, Size> = Map(),
+}
+  claim not accents.has_twins(@list)
+  claim every product in @list {
+    @by_key.has(key(product.name)) and @by_plain_key.has(accents.plain(key(product.name)))
+  }
+
 pub fn read(file: File, tests: [Test]) -> Job {
   claim if succeeds {
     every material in result.materials { job.has_keys(material) }
@@ -20,7 +32,7 @@ pub fn read(file: File, tests: [Test]) -> Job {
 
   claim if succeeds { not accents.has_twins(result.products) }
 
-  var products = List<Product>(), positions = Map<Text, Size>(), materials = Map<Text, Listed>()
+  var products = Products {}, materials = Map<Text, Listed>()
   var rows = input.rows<JobRow>(file)
   while rows.next() {
     row = rows.read<JobRow>()
@@ -31,15 +43,13 @@ pub fn read(file: File, tests: [Test]) -> Job {
       fail rows.problem("no test is required of the kind {row.kind}")
     }
 
-    product = positions.get_or_insert(key(row.product), products.size)
-    if product == products.size { products.push(Product { name: row.product }) }
-
+    product = products.find_or_add(rows.place(), row.product)
     if toys_on_hand(rows) is some(count) {
-      if products[product].on_hand is some(earlier) and earlier != count {
+      if products.list[product].on_hand is some(earlier) and earlier != count {
         fail rows.problem("{row.product} has {count} on hand here, but {earlier} in an earlier row")
       }
 
-      products[product].on_hand = count
+      products.set_on_hand(product, count)
     }
 
     edit listed =
@@ -56,8 +66,29 @@ pub fn read(file: File, tests: [Test]) -> Job {
   }
 
   if materials.is_empty() { fail file.problem("there are no materials") }
-  Job { products, materials: materials.map((_, listed) => listed.material()) }
+  Job { products: products.list, materials: materials.map((_, listed) => listed.material()) }
 }
+
+// Returns the product's position. One that was typed both with and without its accents is refused,
+// since it could pass under one name while a material failed under the other.
+fn Products.find_or_add(edit self, row: Place, name: Str) -> Size {
+  name_key = key(name)
+  if @by_key.get(name_key) is some(at) { return at }
+
+  plain_key = accents.plain(name_key)
+  if (@by_plain_key.get(name_key) else @by_key.get(plain_key)) is some(at) {
+    twin = @list[at].name
+    fail row.problem("the product {name} differs from an earlier row's {twin} only by accents")
+  }
+
+  position = @list.size
+  @list.push(Product { name })
+  @by_key[name_key] = position
+  _ = @by_plain_key.get_or_insert(plain_key, position)
+  position
+}
+
+fn Products.set_on_hand(edit self, at: Size, count: OnHand) { @list[at].on_hand = count }
 
 // Only digits will do, since 1.000 may mean one or a thousand.
 fn toys_on_hand(rows: Rows) -> OnHand? {

@@ -1057,6 +1057,39 @@ test "a pool is refused at the line that makes it too heavy, before it's fully w
   expect lead_in_coatings().verdicts(five_inks, bench) == "bench.csv, line 5: {too_heavy}"
 }
 
+test "<GHĐL and <ngưỡng are readings, in a pool of just 150 mg or for 500 mg alone" {
+  bench = """
+    Metals,1,A,100,,
+    Metals,1,B,50,,
+    Metals,1,,,Pb,30
+    Metals,2,C,500,,
+    Metals,2,,,Pb,<GHĐL
+    Metals,3,D,50,,
+    Metals,3,E,50,,
+    Metals,3,,,Pb,<ngu\u{31b}o\u{31b}\u{303}ng
+    """
+  expect lead_in_coatings().verdicts(five_inks, bench) == """
+    == Verdicts ==
+
+    1 product: 0 fail, 1 retest, 0 waiting, 0 pass.
+
+    Bút: retest
+      Material  Test    Verdict  Samples  Analytes
+      A         Metals  pass     1
+      B         Metals  retest   1        Pb
+      C         Metals  pass     2
+      D         Metals  pass     3
+      E         Metals  pass     3
+
+
+    == Retests ==
+
+      Test    Material  Analytes  Weigh mg  Source
+      Metals  B         Pb           100.0  reserve
+
+    """
+}
+
 // ## Products and their accents
 
 fn twins(line: Int, later: Str, earlier: Str) -> Text {
@@ -1102,6 +1135,42 @@ test "a job is refused for just such pairs of products, and for the first" (
   }
 
   expect printed.contains(" {Set.of(products).size} waiting, ")
+}
+
+test "Bàn and Bán are two products, and Tím and Tim two materials, clean by <GHĐL and <ngưỡng" {
+  tables = Tables { ..lead_in_coatings(), history: "Tím,Metals,Pb,<GHĐL\nTim,Metals,Pb,<ngưỡng" }
+  expect tables.with_counts("Bàn,Tím,paint,200,\nBán,Tim,paint,100,") == """
+    == Pooling plan ==
+
+    2 materials in 2 products, with 3 toys to take apart.
+    Numbers have a decimal point. A reading in ppm is mg per kg of the whole sample.
+
+      Test       Materials  Samples  Saved
+      Metals             2        1      1
+      All tests          2        1      1
+
+
+    == Toys to take apart ==
+
+    Bàn: 1 toy
+      Material  Per toy mg  Collect mg
+      Tím            200.0       150.0
+
+    Bán: 2 toys
+      Material  Per toy mg  Collect mg
+      Tim            100.0       150.0
+
+
+    == Weighing sheet: Metals ==
+
+    Metals #1: pool of 2, 100.0 mg
+      Material  Kind   Weigh mg  Reserve mg  Weighed mg
+      Tím       paint      50.0       100.0  __________
+      Tim       paint      50.0       100.0  __________
+      Analyte  Retest each above ppm  Reading ppm
+      Pb                          36  __________
+
+    """
 }
 
 // ## Toys on hand

@@ -58,9 +58,9 @@ Against slips in typing:
 - Past results don't expire, and a material with none may be pooled.
 - Fewer tests come before fewer toys, so a scarce paint is pooled even when its reserve costs more
   toys. Nothing is kept back of a material that is tested alone.
-- A past result of `<` and then one word counts as nothing found. A number after `<` is read like any
-  other ppm in its file, and refused where that would be. With more than one number or word, as in
-  `<5 / 140` or `<5 ppm`, the result is refused.
+- A word after `<` may be in any script, but has only letters and their accents, so `<L.O.Q` and `<LOQ2`
+  are refused. A number after `<` is read like any other ppm in its file, and refused where that would
+  be. With more than one number or word, as in `<5 / 140` or `<5 ppm`, the result is refused.
 - In a name, any run of spaces counts as one space, and invisible characters are ignored. Accents
   count, but not whether they were typed as one character or two, or which vowel of oa, oe or uy has
   the tone. So `hòa` and `hoà` are one name. Letters that look like `Đ` count as it, long dashes as

@@ -91,6 +91,7 @@ apart, name their analytes differently, such as `Pb` and `Pb soluble`.
 
 A result such as `<500` counts as 500 found if that's above the `detection_ppm` of the row's own test
 and analyte. At or below that it counts as nothing found, in every test, and so do `ND` and `<LOQ`.
+Any other one word after `<` counts as `<LOQ` does, whatever its accents, as in `<GHĐL` or `<ngưỡng`.
 
 There is no plan if history.csv has a material that isn't in the job, and its name is one in the job
 with all the accents dropped, or the other way around, as with `Son do` and `Sơn đỏ`. Spell the two
@@ -226,8 +227,8 @@ The main claims are in src/plan.stet, src/pool.stet, src/lab_files.stet and src/
 verdicts are in src/promises.stet, src/verdict.stet and src/bench.stet.
 
 ## What's only tested
-- Reading the tables' rows and numbers, including `ND`, the number in `<5` and the marks for a kind
-  that's never pooled.
+- Reading the tables' rows and numbers, including `ND`, the number in `<5`, the word in `<LOQ` and the
+  marks for a kind that's never pooled.
 - The command line, including that a second `--results` is refused.
 - Which spellings match, dropping accents, which row and names a refusal gives, and refusing the other
   mistakes that NOTES.md lists. That products which differ in any other way are accepted.

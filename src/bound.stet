@@ -13,7 +13,7 @@ Number is Csv
 pub fn upper(rows: Rows, column: Str, cell: Str) -> Level? {
   if cell.equals_no_case_ascii("ND") { return 0 }
   after = unicode.trim(try cell.strip_prefix("<"))
-  if not after.is_empty() and after.bytes.all(byte => byte.is_letter()) { return 0 }
+  if is_word(after) { return 0 }
   one_number(rows, column, after)
     else fail rows.problem("{column} must have just one number or word after its <")
 }
@@ -23,6 +23,22 @@ pub fn lower(rows: Rows, column: Str, cell: Str) -> Level? {
   after = unicode.trim(try cell.strip_prefix(">"))
   one_number(rows, column, after)
     else fail rows.problem("{column} must have just one number after its >")
+}
+
+// An accent may be part of its letter, or a mark that follows it. A few letters are invisible, and
+// could stand between two words.
+fn is_word(text: Str) -> Bool {
+  var has_letter = false
+  for c in text.chars {
+    if unicode.is_default_ignorable(c) { return false }
+    if unicode.is_letter(c) {
+      has_letter = true
+    } else if not has_letter or unicode.category(c) is not :nonspacing_mark | :spacing_mark {
+      return false
+    }
+  }
+
+  has_letter
 }
 
 // Anything more than one number could be a second result, as in "<5 / 140".

@@ -1173,6 +1173,38 @@ test "Bàn and Bán are two products, and Tím and Tim two materials, clean by <
     """
 }
 
+// ## Names of several lines
+
+test "a material with a line break and many commas is on one line, and its form reads back" {
+  tables = lead_in_coatings()
+  row = "Gấu,\"Sơn đỏ, cam, vàng, nâu \n(đầu, thân, chân)\",paint,500,,"
+  job = tables.file("job.csv", "{job_header},toys_on_hand,note", row)
+  blank_form = sheets_for(tables.lab(), job, :form)
+  results = File { name: "bench.csv", text: blank_form }
+  expect sheets_for(tables.lab(), job, :verdicts(results)) == """
+    == Verdicts ==
+
+    1 product: 0 fail, 0 retest, 1 waiting, 0 pass.
+
+    Gấu: waiting
+      Material                                  Test    Verdict  Samples  Analytes
+      Sơn đỏ, cam, vàng, nâu (đầu, thân, chân)  Metals  waiting  1
+
+
+    == Retests ==
+
+    None.
+
+    """
+  expect blank_form == """
+    \u{feff}test,sample,material,weighed_mg,analyte,reading_ppm
+    Metals,1,"Sơn đỏ, cam, vàng, nâu (đầu, thân, chân)",,,
+    Metals,1,,,Pb,
+
+    """
+  expect sheets_for(tables.lab(), job).count("  Sơn đỏ, cam, vàng, nâu (đầu, thân, chân)  ") == 2
+}
+
 // ## Toys on hand
 
 // What's printed for these rows of the job, or the refusal.

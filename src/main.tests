@@ -1,4 +1,5 @@
 // These tests run the real main on a simulated machine that holds the example.
+import csv
 import unicode
 import server/scenarios { CommandResult, remove_file, run_command, start_command, write_file }
 
@@ -1203,6 +1204,87 @@ test "a material with a line break and many commas is on one line, and its form 
 
     """
   expect sheets_for(tables.lab(), job).count("  Sơn đỏ, cam, vàng, nâu (đầu, thân, chân)  ") == 2
+}
+
+// Tables in which a test, an analyte, a kind, a product and a material all have this name.
+data Namesakes { name: Text, separator: csv.Separator }
+
+// Takes a table with @ for the name. It gets enough blank columns that no cell seems to run on.
+fn Namesakes.file(self, header: Str, rows: Str) -> File {
+  var table = csv.Writer.for_programs(@separator)
+  for line in [header] + rows.lines() {
+    cells = line.split(',').map(cell => cell.replace("@", @name))
+    table.write_row(cells + List.filled(@name.size, Text("")))
+  }
+
+  File { name: "table.csv", text: table.take_text() }
+}
+
+fn Namesakes.printed(self, output: Output) -> Text {
+  method = "sample_mg,min_portion_mg,max_pool,margin_percent,alone_percent"
+  files = lab_files.Files {
+    tests: @file("test,{method}", "@,100,10,5,20,50"),
+    analytes: @file("test,analyte,detection_ppm", "@,@,10"),
+    kinds: @file("test,kind,pool_group", "@,@,coatings"),
+    limits: @file("test,analyte,kind,limit_ppm", "@,@,@,90"),
+    history: @file("material,test,analyte,result_ppm", ""),
+  }
+
+  sheets_for(files, @file(job_header, "@,@,@,500\n@,@2,@,500\n@2,@,@,1"), output)
+}
+
+// What may come between two parts of a name.
+table Gap             | typed: Str           | written: Str {
+  nothing             | ""                   | ""
+  spaces              | " \u{a0} "           | " \u{a0} "
+  tab                 | "\t"                 | "\t"
+  line_feed           | "\n"                 | " "
+  windows             | "\r\n"               | " "
+  carriage_return     | "\r"                 | " "
+  spaced_lines        | "\u{a0} \n\t\r\n\n " | " "
+  vertical_tab        | "\u{b}"              | " "
+  form_feed           | "\u{c}"              | " "
+  next_line           | "\u{85}"             | " "
+  line_separator      | "\u{2028}"           | " "
+  paragraph_separator | "\u{2029}"           | " "
+}
+
+const name_parts: [Str] = [
+  "đỏ",
+  "\"",
+  ",,,,,",
+  ";;;;;",
+  "|||||",
+  "a\t\t\t\t\tb",
+  "\u{200b}",
+  "\u{301}",
+]
+
+type NamePart = Int where 0 <= it < name_parts.size
+type NameParts = List<(Gap, NamePart)> where it.size <= 6
+
+fn each_separator() -> csv.Separator { each(',', ';', '\t', '|') }
+
+test "any form is accepted back untouched" (start: Text, parts: NameParts, end: Text) {
+  middle = parts.map(((gap, part)) => gap.typed + name_parts[part]).join("")
+  tables = Namesakes { name: "{start}{middle}x{end}", separator: each_separator() }
+  results = File { name: "bench.csv", text: tables.printed(:form) }
+  expect tables.printed(:verdicts(results)).contains("0 fail, 0 retest, 2 waiting, 0 pass.")
+}
+
+test "every name is written as if it had been typed on one line" (parts: NameParts) {
+  typed = "Sơn" + parts.map(((gap, part)) => gap.typed + name_parts[part]).join("")
+  written = "Sơn" + parts.map(((gap, part)) => gap.written + name_parts[part]).join("")
+  separator = each_separator()
+  (broken, whole) = (Namesakes { name: typed, separator }, Namesakes { name: written, separator })
+  expect broken.printed(:plan) == whole.printed(:plan)
+  expect broken.printed(:form) == whole.printed(:form)
+  expect csv.rows(broken.printed(:form), separator)[1] == [written, "1", written, "", "", ""]
+
+  // The sample has the name too, and it calls for a retest.
+  bench = "@,@,@,100,,\n@,@,,,@,<500"
+  expect broken.printed(:verdicts(broken.file(bench_header, bench)))
+    == whole.printed(:verdicts(whole.file(bench_header, bench)))
 }
 
 // ## Toys on hand

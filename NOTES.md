@@ -46,11 +46,12 @@ With numbers of toys on hand:
 19. If the plan without the numbers fits them, its toys and masses are the ones that are used.
 20. The numbers never change the pools, the weighing sheets, the form's rows or a verdict.
 
-Against slips in typing:
+Whatever was typed:
 
 21. No verdict is given from a pool that weighs more than 1.5 full samples.
 22. No plan, form or verdict is given for a job that has a product both with its accents and without
     them.
+23. Any form that the program prints is accepted back untouched, with the same tables.
 
 ## Other rules
 - One name is one material. If products share it, it's tested once, and a product whose materials all
@@ -90,6 +91,8 @@ Against slips in typing:
 - A refusal for too few toys names the first of the job's materials that is short, and has no line. It
   comes after the other refusals of the tables, and before any of the results.
 - A test that none of the job's materials need is in the summary, but has no weighing sheet.
+- The line breaks in a name are LF, CR, VT, FF, NEL and Unicode's line and paragraph separators, and the
+  spaces around them include tabs and no-break spaces. A break at either end of a name becomes a space too.
 - The form's lines end in LF, and a cell has quotes only if it needs them.
 - A sample's name matches as other names do, so `1b` and `1B` are one sample, but `1` and `01` are two.
   It can't be blank. A cell of the results that has only spaces or invisible characters is blank.

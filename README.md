@@ -44,7 +44,8 @@ example/ to start. Its numbers are only illustrations, and no limit is built in.
 Save them as CSV in UTF-8. Cells may be separated by commas, with numbers such as `2.5`, or by
 semicolons, with numbers such as `2,5`. Masses have at most one decimal place, and ppm (mg/kg) at
 most four. Don't mark thousands: between commas, `1.200` ppm is read as 1.2. Names match whatever
-their case. Other columns are ignored, but no two may have the same name.
+their case. Other columns are ignored, but no two may have the same name. The plan, the form and the
+verdicts write every name on one line: each run of line breaks, with any spaces around it, becomes one space.
 
 A kind has no group if its pool_group is blank, has no letter or digit in it (such as `-`), or is
 `none`, `no`, `n/a`, `NA`, `không` or `khong`. Any other text names a group, even `0`.
@@ -239,6 +240,7 @@ verdicts are in src/promises.stet, src/verdict.stet and src/bench.stet.
 - The form's rows, the samples and analytes that are listed beside a verdict, the counts, and the
   retests with their sources. test/audit_verdicts.py compares the form and every line of the verdicts
   with a plain model, on random jobs and results.
+- That any form is accepted back untouched, and that every name is written on one line.
 - Reading `toys_on_hand`, its refusals and its place in the headings. That the numbers leave the sheets,
   the form, the verdicts and a plan that fits them as they are, and that a column of blanks changes
   nothing. test/audit_on_hand.py compares random jobs with and without numbers.

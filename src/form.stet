@@ -4,7 +4,7 @@ import csv { Csv }
 import ./job { Job }
 import ./lab { Test }
 import ./plan { Plan }
-import ./report
+import ./report { on_one_line }
 
 // A row is for one member of a sample or for one analyte. The two cells for the other are blank.
 pub data Row {
@@ -22,18 +22,21 @@ pub Row is Csv
 const byte_order_mark = "\u{feff}"
 
 pub fn text(tests: [Test], job: Job, plan: Plan, separator: csv.Separator) -> Text {
-  // Names are written unaltered, so that they match when they're read back.
+  // A cell of several lines could be read back as two stray quotes. Otherwise names are written
+  // unaltered, so that they still match.
   var table = csv.Writer.for_programs(separator, line_ending: :lf)
   table.write_header<Row>()
   for test_at, test in tests {
+    test_name = on_one_line(test.name)
     for at, sample in report.in_sheet_order(plan.samples[test_at]) {
       number = "{at + 1}"
       for member in sample.members {
-        table.write_row([test.name, number, job.materials[member.material].name, "", "", ""])
+        material = on_one_line(job.materials[member.material].name)
+        table.write_row([test_name, number, material, "", "", ""])
       }
 
       for analyte in test.analytes {
-        table.write_row([test.name, number, "", "", analyte.name, ""])
+        table.write_row([test_name, number, "", "", on_one_line(analyte.name), ""])
       }
     }
   }

@@ -58,7 +58,7 @@ fn toys_sheet(job: Job, teardown: Teardown) -> Text {
 }
 
 fn product_block(product: Product, toys: Int, rows: [List<Text>]) -> Text {
-  name = replace_control_chars(product.name)
+  name = printable(product.name)
   if toys == 0 {
     return "{name}: no toys, since its materials come from other products\n"
   }
@@ -104,7 +104,7 @@ fn sample_block(test: Test, job: Job, number: Int, sample: Sample) -> Text {
   }
 
   size: Text = if sample.is_pool() { "pool of {sample.members.size}" } else { "alone" }
-  "{replace_control_chars(test.name)} #{number}: {size}, {sample.portion * sample.members.size} mg\n"
+  "{printable(test.name)} #{number}: {size}, {sample.portion * sample.members.size} mg\n"
     + indented_table(portions, [:left, :left, :right, :right])
     + indented_table(readings, [:left, :right])
 }
@@ -120,8 +120,33 @@ pub fn counted(count: Int, noun: Str) -> Text {
   if count == 1 { "1 {noun}" } else { "{count} {noun}s" }
 }
 
-pub fn heading(title: Str) -> Text { "== {replace_control_chars(title)} ==\n\n" }
+pub fn heading(title: Str) -> Text { "== {printable(title)} ==\n\n" }
 
 pub fn indented_table(rows: [List<Text>], alignments: [Align]) -> Text {
-  unicode.format_table(rows, alignments).lines().map(line => "  {line}\n").join("")
+  cells = rows.map(row => row.map(cell => on_one_line(cell)))
+  unicode.format_table(cells, alignments).lines().map(line => "  {line}\n").join("")
+}
+
+// Makes a name safe to print, as `indented_table` does for each of its cells.
+pub fn printable(name: Str) -> Text { replace_control_chars(on_one_line(name)) }
+
+// Each run of line breaks, with any spaces around it, becomes one space. That keeps the name's key.
+pub fn on_one_line(name: Str) -> Text {
+  if not has_line_break(name) { return name }
+
+  var line = "", rest = name
+  while not rest.is_empty() {
+    (word, after_word) = unicode.split_prefix_where(rest, c => not c.is_space())
+    (gap, after_gap) = unicode.split_prefix_where(after_word, c => c.is_space())
+    line.add(word)
+    line.add(if has_line_break(gap) { " " } else { gap })
+    rest = after_gap
+  }
+
+  line
+}
+
+// Besides LF and CR, a word processor may put in any of Unicode's other line breaks.
+fn has_line_break(text: Str) -> Bool {
+  text.chars.any(c => c is '\n'..='\r' | '\u{85}' | '\u{2028}' | '\u{2029}')
 }

@@ -1,9 +1,8 @@
 // Writes the verdicts out: the counts of products, each product's materials, and the retests.
 
-import printf { replace_control_chars }
 import ./job { Job }
 import ./lab { Test }
-import ./report { counted, heading, indented_table }
+import ./report { counted, heading, indented_table, printable }
 import ./verdict { Outcome, Verdict, Verdicts }
 
 pub fn text(tests: [Test], job: Job, verdicts: Verdicts) -> Text {
@@ -28,7 +27,7 @@ fn product_block(tests: [Test], job: Job, verdicts: Verdicts, product: Size) -> 
     }
   }
 
-  "{replace_control_chars(job.products[product].name)}: {verdicts.products[product].word}\n"
+  "{printable(job.products[product].name)}: {verdicts.products[product].word}\n"
     + indented_table(rows, [])
 }
 

@@ -1,14 +1,7 @@
 # Notes
 
 ## Open questions
-- **What should happen if all the toys on hand hold too little of a material?** Assumed a refusal,
-  with exit 1 and the material's name. Any plan would have to ask for toys that aren't there, cut a
-  reserve or change the pools.
-- **Should such a job still get its form and its verdicts?** Assumed not, by rule 16, although the
-  numbers otherwise change neither. So if the numbers are lowered once the toys have been taken apart,
-  `--results` may refuse the job until they're put back or blanked.
-- **Should `collect more` warn when no toys are left to collect from?** Assumed not, so the retests
-  take no notice of the numbers on hand.
+None.
 
 ## Rules that must always hold
 In a plan, and in its form:

@@ -156,6 +156,7 @@ comes from the `reserve` if the material's only sample in that test is a pool, a
   and so is `1,200` between semicolons. That passes a material even if 1200 was meant.
 - **`reserve` doesn't always mean that there is one.** It goes by the samples in the results. If the
   plan had a material alone but the bench pooled it, its retest says `reserve`, though none was kept back.
+- **`collect more` doesn't mean that any toys are left.** The retests take no notice of the numbers on hand.
 - **A spreadsheet may change the names in the form.** They're spelled as in your tables, so it may run
   `=A1` as a formula, or save `007` as `7`. A material that comes back changed is refused, unless it
   has become another of the job's names.

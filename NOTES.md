@@ -10,41 +10,34 @@ In a plan, and in its form:
 2. A pool holds only kinds that the lab allows together for that test. A kind that's marked as
    never pooled is always tested alone.
 3. No failure hides in a pool. If one member is at its limit, and even if the others are clean, the
-   instrument can detect it and the reading is above the printed retest reading.
-4. A likely failure is tested on its own. No material is pooled in a test if a past result for one
-   of that test's analytes, from whichever test, reaches `alone_percent` of its limit there.
+   instrument can detect it and the reading is above the printed retest reading. That retest reading
+   is the highest that keeps this rule and the lab's margin.
+4. No pool goes against its members' past results, whichever tests they're from. A material is tested
+   alone if a result for one of the test's analytes reaches `alone_percent` of its limit there, and no
+   pool is made whose members' highest results for an analyte would add up to a retest.
 5. Every member of a pool has enough kept back to be retested alone.
-6. The milligrams taken, reserves included, never exceed what the requested toys provide.
-7. Input that is incomplete or contradicts itself gives no plan.
-8. A pool isn't made if its members' highest past results for any analyte would add up to a retest,
-   whichever tests they're from.
-9. A retest reading is the highest that keeps rule 3 and the lab's margin.
-10. No requested toy could be left out.
-11. No plan is printed while history.csv has a material that isn't in the job, and whose name is one
-    in the job with all its accents dropped, or the other way around.
+6. The milligrams taken, reserves included, never exceed what the requested toys provide, and no
+   requested toy could be left out.
+7. No plan asks for more toys of a product than are on hand. A job is refused for too few toys only
+   if no choice of those on hand would be enough.
 
 In the verdicts:
 
-12. A material passes a test only if, for every analyte, some sample shows it within its limit, even
-    if all that the sample held came from it.
-13. A product passes only if all its materials pass every required test.
-14. No added sample cancels a failure.
-15. With the plan's samples and masses, plain readings at or below the sheet's figures pass everything.
-16. Tables that would get no plan get no form and no verdicts.
-
-With numbers of toys on hand:
-
-17. No plan asks for more toys of a product than are on hand.
-18. A job is refused for too few toys only if no choice of the toys on hand would be enough.
-19. If the plan without the numbers fits them, its toys and masses are the ones that are used.
-20. The numbers never change the pools, the weighing sheets, the form's rows or a verdict.
+8. A material passes a test only if, for every analyte, some sample shows it within its limit, even
+   if all that the sample held came from it.
+9. A product passes only if all its materials pass every required test.
+10. No added sample cancels a failure.
+11. With the plan's samples and masses, plain readings at or below the sheet's figures pass everything.
+12. No verdict is given from a pool that weighs more than 1.5 full samples.
 
 Whatever was typed:
 
-21. No verdict is given from a pool that weighs more than 1.5 full samples.
-22. No plan, form or verdict is given for a job that has a product both with its accents and without
-    them.
-23. Any form that the program prints is accepted back untouched, with the same tables.
+13. Tables that get no plan get no form and no verdicts either. They get none of the three if:
+    - they are incomplete or contradict themselves,
+    - history.csv has a material that isn't in the job, and whose name is one in the job with all its
+      accents dropped, or the other way around, or
+    - the job has a product both with its accents and without them.
+14. Any form that the program prints is accepted back untouched, with the same tables.
 
 ## Other rules
 - One name is one material. If products share it, it's tested once, and a product whose materials all
@@ -60,9 +53,9 @@ Whatever was typed:
   the tone. So `hòa` and `hoà` are one name. Letters that look like `Đ` count as it, long dashes as
   `-`, and curly quotes as straight ones.
 - Dropping a name's accents drops those of any language, as in `ü`, and turns `đ` into `d`. A refusal
-  under rule 11 gives the first such row, whatever its result, and the first of the job's names that
-  fits. One under rule 22 gives the first row that makes such a pair, and the first earlier product
-  that fits.
+  for the accents in history.csv gives the first such row, whatever its result, and the first of the
+  job's names that fits. One for a product's accents gives the first row that makes such a pair, and
+  the first earlier product that fits.
 - A weighing sheet marks each likely failure. It marks any other material "no past results" if none
   of its rows names that test, even if rows from other tests count there.
 - Portions are rounded down to 0.1 mg. If that leaves a pool lighter than a full sample, its detection

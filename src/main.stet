@@ -33,7 +33,7 @@ data Options {
 Options is cli.Cli { lab as "LAB", job as "JOB", results as "--results FILE" }
 
 // What the command line asks for.
-type Output = plan | form | verdicts(results: File)
+pub type Output = plan | form | verdicts(results: File)
 
 fn read_file(path: Path, name: Str) -> File {
   text = io.read_text(path) catch e {
@@ -71,7 +71,7 @@ fn requested_output(options: Options) -> Output {
   if options.form { :form } else { :plan }
 }
 
-fn sheets_for(files: lab_files.Files, job_table: File, output: Output = :plan) -> Text {
+pub fn sheets_for(files: lab_files.Files, job_table: File, output: Output = :plan) -> Text {
   // No plan or form is written out that pools a material against a row of history.csv.
   claim before report.text(planned_tests, planned_job, planned) {
     heeds_history(files.history, planned_tests, planned_job, planned)

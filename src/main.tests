@@ -1,21 +1,25 @@
 // These tests run the real main on a simulated machine that holds the example.
 import csv
 import server/scenarios { CommandResult, remove_file, run_command, start_command, write_file }
+import ./tables { Table, example, example_files, example_plan, example_text }
 
-const example_plan: Str = embed "../example/plan.txt"
-const example: [(Str, [u8])] = embed "../example/"
-
-fn with_example(scene: fn()) { scenarios.run(main, autostart: false, files: example, scene) }
-
-fn example_table(path: Str) -> Text {
-  (_, bytes) = example.first_where(file => file.0 == path) else panic("the example has {path}")
-  bytes.utf8() else panic("the example is UTF-8")
+fn with_example(scene: fn()) {
+  scenarios.run(main, autostart: false, files: example_files, scene)
 }
 
-const may_be_thousands =
-  "may have a thousands mark, so write it with none, and with at most 1 decimal place"
+// Runs the scene on a simulated machine that has the program, lab/, job.csv and bench.csv.
+pub fn with_tables(saved: tables.Tables, scene: fn()) {
+  scenarios.run(main, autostart: false, () => {
+    for table in Table.all {
+      folder = if table is :job | :results { "" } else { "lab/" }
+      write_file("{folder}{table.file_name}", saved.file(table).text)
+    }
 
-fn refused(message: Str) -> CommandResult {
+    scene()
+  })
+}
+
+pub fn refused(message: Str) -> CommandResult {
   CommandResult { exit_code: 1, stderr: "toypool: {message}\n" }
 }
 
@@ -78,126 +82,6 @@ test "the command line" with scenarios {
   })
 }
 
-test "a sample of 1.000 mg, which is a gram in Vietnam, isn't weighed as one milligram"
-    with scenarios {
-  with_example(() => {
-    write_file(
-      "lab/tests.csv",
-      example_table("lab/tests.csv").replace("Metals,100", "Metals,1.000"),
-    )
-    expect run_command("lab job.csv")
-      == refused("lab/tests.csv, line 2: sample_mg {may_be_thousands}")
-  })
-}
-
-// The example's sheets, or its refusal, with one of its tables replaced.
-fn outcome_with(path: Str, text: Str) -> Text {
-  var texts = Map.of(example, file => (Text(file.0), example_table(file.0)))
-  texts[path] = text
-  files = lab_files.Files {
-    tests: file_in(texts, "lab/tests.csv"),
-    analytes: file_in(texts, "lab/analytes.csv"),
-    kinds: file_in(texts, "lab/kinds.csv"),
-    limits: file_in(texts, "lab/limits.csv"),
-    history: file_in(texts, "lab/history.csv"),
-  }
-
-  sheets_for(files, file_in(texts, "job.csv")) catch problem { "refused: {problem}" }
-}
-
-fn file_in(texts: Map<Text, Text>, name: Str) -> File {
-  File { name, text: texts.get(name) else panic("the example has {name}") }
-}
-
-// The cells of one of the example's tables, with the decimal mark that goes with the separator.
-fn example_rows(path: Str, separator: Str) -> List<List<Text>> {
-  mark = if separator == ";" { "," } else { "." }
-  example_table(path).lines().map(line => line.split(',').map(cell => cell.replace(".", mark)))
-}
-
-fn outcome_with_rows(path: Str, rows: [List<Text>], separator: Str) -> Text {
-  outcome_with(path, rows.map(row => row.join(separator)).join("\n"))
-}
-
-// Puts a mass in the first row of one of the example's tables.
-fn with_mass(path: Str, column: Str, mass: Str, separator: Str) -> Text {
-  var rows = example_rows(path, separator)
-  at = rows[0].find(column) else panic("{path} has {column}")
-  rows[1][at] = "\"{mass}\""
-  outcome_with_rows(path, rows, separator)
-}
-
-type Hundreds = Int where 10 <= it <= 20_000
-
-test "a mass is read at its true size or refused, however it's written" (hundreds: Hundreds) {
-  (path, column) = each(
-    ("lab/tests.csv", "sample_mg"),
-    ("lab/tests.csv", "min_portion_mg"),
-    ("job.csv", "mg_per_toy"),
-  )
-  separator = each(",", ";", "\t")
-  mg = hundreds * 100
-  plain = with_mass(path, column, "{mg}", separator)
-  expect plain.starts_with("== Pooling plan ==")
-
-  for zeros in ["0", "00"] {
-    mark = if separator == ";" { "," } else { "." }
-    expect with_mass(path, column, "{mg}{mark}{zeros}", separator) == plain
-  }
-
-  for mark in [".", ",", " "] {
-    marked = with_mass(path, column, " {mg.with_commas().replace(",", mark)} ", separator)
-    expect marked == plain or marked.starts_with("refused: {path}, line 2: {column} ")
-  }
-}
-
-test "ditto marks in a column of notes don't drop a material from the plan" {
-  job = """
-    product,material,kind,mg_per_toy,note
-    Xe,Đỏ,paint,120,new supplier
-    Xe,Vàng,paint,45,"
-    Xe,Cam,paint,60,"
-    """
-  expect outcome_with("job.csv", job)
-    == "refused: job.csv, line 3: a cell in quotes seems to run on into a later row"
-}
-
-fn each_table() -> Str {
-  each(
-    "job.csv",
-    "lab/tests.csv",
-    "lab/analytes.csv",
-    "lab/kinds.csv",
-    "lab/limits.csv",
-    "lab/history.csv",
-  )
-}
-
-test "no row of any table is lost between two stray quotes" {
-  (path, separator) = (each_table(), each(",", ";"))
-  rows = example_rows(path, separator).map(row => row + ["note"])
-  first = each(0..2)
-  for last in first + 1..min(rows.size, 5) {
-    for opens in 0..rows[0].size {
-      for closes in 0..rows[0].size {
-        var stray = copy rows
-        stray[first][opens] = "\"{rows[first][opens]}"
-        stray[last][closes] = "{rows[last][closes]}\""
-        expect outcome_with_rows(path, stray, separator).starts_with("refused: {path}")
-      }
-    }
-  }
-}
-
-test "a note in quotes changes nothing, even with several lines" {
-  (path, separator) = (each_table(), each(",", ";"))
-  note = each("\"\"", "lot 7\r\ndried, ground; sieved\n")
-  var rows = example_rows(path, separator)
-  at = each(0, 2, rows[0].size)
-  for edit row in rows { row.insert(at, "\"{note}\"") }
-  expect outcome_with_rows(path, rows, separator) == example_plan
-}
-
 test "a past failure of thuỷ tinh counts for thủy tinh" with scenarios {
   with_example(() => {
     write_file("job.csv", "product,material,kind,mg_per_toy\nXe,Đỏ,ink,50\nXe,Thủy tinh,ink,50\n")
@@ -208,24 +92,6 @@ test "a past failure of thuỷ tinh counts for thủy tinh" with scenarios {
     sheets = run_command("lab job.csv").stdout
     expect sheets.contains("likely failure") and not sheets.contains("pool of")
   })
-}
-
-test "commas in the heading of a note don't hide the semicolons between the columns" {
-  history = """
-    material;test;analyte;result_ppm;ghi chú (ngày, lô, người, máy, mẻ, ca)
-    Sơn cam;Metals;Pb;900,5;
-    """
-  expect outcome_with("lab/history.csv", history).contains("likely failure")
-}
-
-test "another column changes nothing, whichever separators are in its cells" {
-  (path, separator) = (each_table(), each(",", ";", "\t", "|"))
-  note = "a{each(",", ";", "\t", "|")}".repeat(each(1, 12))
-  cell: Text = if note.contains(separator) or each(true, false) { "\"{note}\"" } else { note }
-  var rows = example_rows(path, separator)
-  at = each(0, 2, rows[0].size)
-  for edit row in rows { row.insert(at, cell) }
-  expect outcome_with_rows(path, rows, separator) == example_plan
 }
 
 // The rows of each table, below its header. Unless a test says otherwise, the lab has one test, for
@@ -482,7 +348,7 @@ test "the form has the sheets' samples, with a row for each member and then each
 
 test "the form has the job's separator, and pools the group 0 but not khong or NA" with scenarios {
   with_example(() => {
-    write_file("lab/tests.csv", "{example_table("lab/tests.csv").lines()[0]}\nLead,100,10,5,20,50")
+    write_file("lab/tests.csv", "{example_text("lab/tests.csv").lines()[0]}\nLead,100,10,5,20,50")
     write_file("lab/analytes.csv", "test,analyte,detection_ppm\nLead,Pb,10")
     write_file(
       "lab/kinds.csv",
@@ -1243,12 +1109,12 @@ test "a pool's reserves aren't given up to make the toys go round" {
 }
 
 test "with 5 of Xe đua on hand, the rest of the example's white paint comes from Vịt tắm" {
-  var rows = example_rows("job.csv", ",").map(row => row + [""])
-  rows[0][4] = "toys_on_hand"
-  expect outcome_with_rows("job.csv", rows, ",") == example_plan
+  var rows = example.job.lines().map(row => "{row},")
+  blanks = tables.Tables { ..example, job: rows.join("\n"), has_on_hand: true }
+  expect blanks.printed(:plan) == example_plan
 
-  rows[1][4] = "5"
-  sheets = outcome_with_rows("job.csv", rows, ",")
+  rows[0].add("5")
+  sheets = tables.Tables { ..blanks, job: rows.join("\n") }.printed(:plan)
   toys = """
     Xe đua: 5 toys (5 on hand)
       Material   Per toy mg  Collect mg

@@ -58,6 +58,28 @@ pub const metals_and_phthalates = metals.plus(
   limits: "Phthalates,DEHP,paint,1000\nPhthalates,DEHP,PVC,1000",
 )
 
+// The files in example/, by their paths there.
+pub const example_files: [(Str, [u8])] = embed "../example/"
+
+pub fn example_text(path: Str) -> Text {
+  (_, bytes) =
+    example_files.first_where(file => file.0 == path) else panic("the example has {path}")
+  bytes.utf8() else panic("the example is UTF-8")
+}
+
+fn example_rows(path: Str) -> Text { example_text(path).lines()[1..].join("\n") }
+
+pub const example = Tables {
+  tests: example_rows("lab/tests.csv"),
+  analytes: example_rows("lab/analytes.csv"),
+  kinds: example_rows("lab/kinds.csv"),
+  limits: example_rows("lab/limits.csv"),
+  history: example_rows("lab/history.csv"),
+  job: example_rows("job.csv"),
+}
+
+pub const example_plan = example_text("plan.txt")
+
 // Adds rows to the ends of the lab's tables.
 pub fn Tables.plus(
   self,

@@ -23,6 +23,14 @@ pub fn lead_test(detection: Limit = 5, take how: Method = method) -> Test {
   }
 }
 
+// It measures Pb and Cd in paint, whose limits are 90 and 75.
+pub fn metals_test() -> Test {
+  analytes = ["Pb", "Cd"].map(name => Analyte { name, detection: 5 })
+  var test = Test { ..lead_test(), name: "Metals", analytes }
+  test.kinds["paint"] = KindRule { group: "coatings", limits: [90, 75] }
+  test
+}
+
 pub fn paint(
   material: Size,
   limit: Limit = 90,

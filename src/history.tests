@@ -1,10 +1,4 @@
-import ./fixtures { lead_test }
-import ./lab { Analyte }
-
-fn metals() -> Test {
-  analytes = ["Pb", "Cd"].map(name => Analyte { name, detection: 5 })
-  Test { ..lead_test(), name: "Metals", analytes }
-}
+import ./fixtures { metals_test }
 
 fn row(material: Str, test: Str, analyte: Str, found: Level) -> PastResult {
   PastResult {
@@ -16,7 +10,7 @@ fn row(material: Str, test: Str, analyte: Str, found: Level) -> PastResult {
   }
 }
 
-expect highest([], metals()).is_empty()
+expect highest([], metals_test()).is_empty()
 
 test "the highest result counts, in any order and however its names are typed" {
   var rows = [
@@ -26,7 +20,7 @@ test "the highest result counts, in any order and however its names are typed" {
   ]
 
   rows.swap(0, each(0..3))
-  expect highest(rows, metals()) == Map.of_pairs([("sơn đỏ", [0, 80.5])])
+  expect highest(rows, metals_test()) == Map.of_pairs([("sơn đỏ", [0, 80.5])])
 }
 
 test "a result counts only for its own material and analyte, from whichever test" {
@@ -38,7 +32,7 @@ test "a result counts only for its own material and analyte, from whichever test
     row("White", "Total lead", "Pb soluble", 900),
   ]
 
-  expect highest(rows, metals())
+  expect highest(rows, metals_test())
     == Map.of_pairs([("red", [900, 0]), ("blue", [0, 8]), ("green", [900, 0])])
-  expect tested_by(rows, metals()) == Set.of(["red", "blue"])
+  expect tested_by(rows, metals_test()) == Set.of(["red", "blue"])
 }

@@ -1,14 +1,5 @@
 import ./bench { Reading }
-import ./fixtures { job_of, lead_test, run_of }
-import ./lab { Analyte, KindRule }
-
-// It measures Pb and Cd in paint, whose limits are 90 and 75.
-fn metals() -> Test {
-  analytes = ["Pb", "Cd"].map(name => Analyte { name, detection: 5 })
-  var test = Test { ..lead_test(), name: "Metals", analytes }
-  test.kinds["paint"] = KindRule { group: "coatings", limits: [90, 75] }
-  test
-}
+import ./fixtures { job_of, lead_test, metals_test, run_of }
 
 fn alone(lead: Reading?, cadmium: Reading?, material: Size = 0) -> Run {
   run_of([(material, 100)], [lead, cadmium])
@@ -23,7 +14,7 @@ const high = Reading.exactly(500)
 // order.
 fn judged(runs: [Run]) -> (Verdict, List<Size>) {
   ordered: List<Run> = if each(true, false) { runs } else { runs.reversed() }
-  outcome = outcome_of(metals(), ordered, 0, [90, 75])
+  outcome = outcome_of(metals_test(), ordered, 0, [90, 75])
   (outcome.verdict, outcome.analytes)
 }
 
@@ -51,7 +42,7 @@ test "a failure stands whatever else was read, and names only the analytes that 
   expect judged([alone(none, high), other, alone(:above(90), none)]) == (:failed, [0, 1])
 }
 
-fn has_reserve(runs: [Run]) -> Bool { outcome_of(metals(), runs, 0, [90, 75]).has_reserve() }
+fn has_reserve(runs: [Run]) -> Bool { outcome_of(metals_test(), runs, 0, [90, 75]).has_reserve() }
 
 test "only a material whose one sample is a pool still has its reserve" {
   (pool, unclear) = (pooled(high, high), alone(:below(500), none))
@@ -79,7 +70,7 @@ test "a product gets the worst verdict of its own materials, in any of their tes
     [],
   ]
 
-  verdicts = decide([metals(), metals(), lead_test()], job, runs)
+  verdicts = decide([metals_test(), metals_test(), lead_test()], job, runs)
   expect verdicts.outcomes[0].map(outcome => outcome?.verdict) == [first, second, none]
   worst = [Verdict.failed, :retest, :waiting, :passed].first_where(
     verdict => [first, second, shared].has(verdict)

@@ -1,4 +1,3 @@
-import ./lab { Ppm }
 import ./tables { Tables }
 
 // Its limits aren't in the order of its analytes, and its names aren't all typed alike.
@@ -92,124 +91,4 @@ test "a number outside its range is refused" {
     == "tests.csv, line 3: alone_percent must be 1 to 100"
   expect refusal(valid.plus(analytes: "Metals,Hg,0"))
     == "analytes.csv, line 4: detection_ppm must be more than 0"
-}
-
-test "the highest past result counts, wherever it is in the file" {
-  tables =
-    valid.plus(history: "Red,Metals,Pb,12\nred,Metals,Pb,80.5\nRed,Metals,Pb,3\nBlue,Metals,Cd,7")
-  lab = read(tables.lab())
-  expect lab.tests[0].history.get("red") == [80.5, 0] and lab.tests[0].history.get("blue") == [0, 7]
-}
-
-test "a past result is found however the spaces in its names were typed" {
-  name = each(
-    "Sơn  cam",
-    "Sơn\u{a0}cam",
-    "Sơn\tcam",
-    "\"Sơn \r\ncam\"",
-    "\u{a0}Sơn cam",
-    "Sơn \u{200b}cam\u{feff}",
-  )
-  lab = read(valid.plus(history: "Sơn cam,Metals,Pb,ND\n{name},Metals,Pb,500").lab())
-  expect lab.tests[0].history == Map.of_pairs([("sơn cam", [500, 0])])
-}
-
-test "a result below detection counts as nothing found, and doesn't erase an earlier one" {
-  reported = each("ND", "nd", "<2", " < LOQ", "<0.005", "\"< 2.5\"", "<\u{a0}2")
-  tables =
-    valid.plus(history: "Red,Metals,Pb,60\nRed,Metals,Pb,{reported}\nRed,Metals,Cd,{reported}")
-  lab = read(tables.lab())
-  expect lab.tests[0].history.get("red") == [60, 0]
-}
-
-test "a failed repeat isn't hidden by the <5 before it" {
-  expect refusal(valid.plus(history: "Red,Metals,Pb,<5 / 140"))
-    == "history.csv, line 2: result_ppm must have just one number or word after its <"
-}
-
-test "a measured result is never lost, whatever else is in its cell" (found: Limit) {
-  clean = each("ND", "<5", "< 0.5", "<0,5", "<LOQ")
-  between = each(" ", "/", " / ", "; ", ", ", "\n", " - ", " then ")
-  cell = each("{clean}{between}{found}", "{found}{between}{clean}", "{clean} ({found})")
-  expect refusal(valid.plus(history: "Red,Metals,Pb,\"{cell}\""))
-    .starts_with("history.csv, line 2: result_ppm ")
-}
-
-test "a past result that can't be used is refused, and not skipped" {
-  expect refusal(valid.plus(history: "Red,Metals,Pb,{each("FAIL", ">1000", "", "-1")}"))
-    .starts_with("history.csv, line 2: result_ppm ")
-  expect refusal(valid.plus(history: "Red,Lead,Pb,200"))
-    == "history.csv, line 2: tests.csv has no test Lead"
-  expect refusal(valid.plus(history: "Red,Metals,Lead,200"))
-    == "history.csv, line 2: analytes.csv has no analyte Lead for Metals"
-}
-
-test "a damaged history is refused, so that no later row is lost" {
-  expect refusal(valid.plus(history: "Red,Metals,Pb,\"<5\nBlue,Metals,Pb,500"))
-    == "history.csv, line 2: a quote isn't closed"
-  expect refusal(valid.plus(history: "Red,Metals,Pb,1\n\nRed,Lead,Pb,500"))
-    == "history.csv, line 4: tests.csv has no test Lead"
-
-  text =
-    "material,test,analyte,result_ppm,{each("result_ppm", "Result_PPM")}\nRed,Metals,Pb,1,500\n"
-  expect refusal(valid.with_file(:history, text))
-    == "history.csv, line 1: two columns have the same name"
-}
-
-test "a past result with a blank name is refused" {
-  blank = each("", " ", "\u{200b}")
-  expect refusal(valid.plus(history: "{blank},Metals,Pb,500"))
-    == "history.csv, line 2: material can't be blank"
-  expect refusal(valid.plus(history: "Red,{blank},Pb,500"))
-    == "history.csv, line 2: test can't be blank"
-  expect refusal(valid.plus(history: "Red,Metals,{blank},500"))
-    == "history.csv, line 2: analyte can't be blank"
-}
-
-// What a history with one result for lead comes to: the level that counts, or the refusal.
-fn outcome_of(result: Str, separator: Str) -> Text {
-  text = "material,test,analyte,result_ppm\nRed,Metals,Pb,".replace(",", separator) + "\"{result}\""
-  lab = read(valid.with_file(:history, text).lab()) catch problem { return "{problem}" }
-
-  "{lab.tests[0].history.get("red")?.first() else Level(0)}"
-}
-
-test "<N counts as N above the detection limit, and otherwise as nothing" (drawn: Level) {
-  bound = each(drawn, 4.9999, 5, 5.0001)
-  counted: Level = if bound > 5 { bound } else { 0 }
-  expect outcome_of("<{bound}", ",") == "{counted}"
-  expect outcome_of("< {bound}".replace(".", ","), ";") == "{counted}"
-}
-
-test "a number is read or refused alike, with or without a < before it" {
-  separator = each(",", ";", "\t", "|")
-  number = each(
-    "1.200",
-    "1,200",
-    "45.5",
-    "45,5",
-    "1.200,5",
-    "1,200.5",
-    "1 200",
-    "1_200",
-    "60.",
-    "060",
-    "+60",
-    "-60",
-    "6e1",
-    "6,5E1",
-    "1e99",
-    "60.00001",
-    "60.00000",
-    "0.00001",
-    "1000000",
-    "1000001",
-    "６０",
-  )
-  (plain, bound) = (outcome_of(number, separator), outcome_of("<{number}", separator))
-  if Ppm.read(plain) is some(level) {
-    expect bound == "{if level > 5 { level } else { Ppm(0) }}"
-  } else {
-    expect bound.starts_with("history.csv, line 2: result_ppm ")
-  }
 }

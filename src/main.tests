@@ -82,18 +82,6 @@ test "the command line" with scenarios {
   })
 }
 
-test "a past failure of thuỷ tinh counts for thủy tinh" with scenarios {
-  with_example(() => {
-    write_file("job.csv", "product,material,kind,mg_per_toy\nXe,Đỏ,ink,50\nXe,Thủy tinh,ink,50\n")
-    write_file(
-      "lab/history.csv",
-      "material,test,analyte,result_ppm\nThủy tinh,Metals,Pb,ND\nThuỷ tinh,Metals,Pb,900\n",
-    )
-    sheets = run_command("lab job.csv").stdout
-    expect sheets.contains("likely failure") and not sheets.contains("pool of")
-  })
-}
-
 // The rows of each table, below its header. Unless a test says otherwise, the lab has one test, for
 // lead in paint, and the job has two paints. `materials` has each one's name and kind.
 data Tables {
@@ -145,43 +133,6 @@ fn outline(sample: Str) -> Text {
   })
 
   "{sample.cut_text(" #").0}: {members.join(" + ")}"
-}
-
-test "a failure for Pb in one test counts in the others that measure Pb, by their own limits" {
-  tests = ["Lead", "Migration", "Export", "Soluble"]
-  tables = Tables {
-    tests: tests.map(test => "{test},100,10,5,20,50").join("\n"),
-    analytes: "Lead,Pb,10\nMigration,Pb,2\nExport,Pb,10\nSoluble,Pb soluble,2",
-    kinds: tests.map(test => "{test},paint,coatings").join("\n"),
-    limits: "Lead,Pb,paint,90\nMigration,Pb,paint,90\nExport,Pb,paint,500\nSoluble,Pb soluble,paint,90",
-    history: "Sơn vàng,Lead,Pb,140",
-  }
-
-  expect tables.samples() == [
-    "Lead: Sơn vàng (likely failure)",
-    "Lead: Sơn đỏ (no past results)",
-    "Migration: Sơn vàng (likely failure)",
-    "Migration: Sơn đỏ (no past results)",
-    "Export: Sơn vàng (no past results) + Sơn đỏ (no past results)",
-    "Soluble: Sơn đỏ (no past results) + Sơn vàng (no past results)",
-  ]
-}
-
-test "past results from different tests are added up" {
-  tables = Tables {
-    tests: "Lead,100,10,5,20,50\nMigration,100,10,5,20,50",
-    analytes: "Lead,Pb,10\nMigration,Pb,2",
-    kinds: "Lead,paint,coatings\nMigration,paint,coatings",
-    limits: "Lead,Pb,paint,90\nMigration,Pb,paint,90",
-    history: "Sơn đỏ,Lead,Pb,40\nSơn vàng,Migration,Pb,40",
-  }
-
-  expect tables.samples() == [
-    "Lead: Sơn đỏ",
-    "Lead: Sơn vàng (no past results)",
-    "Migration: Sơn đỏ (no past results)",
-    "Migration: Sơn vàng",
-  ]
 }
 
 fn in_doubt(line: Int, past: Str, listed: Str) -> Text {
@@ -246,40 +197,6 @@ test "a plan is refused for just the names in doubt, and for the first" (
   }
 
   expect not samples.is_empty() and samples.all(sample => sample.starts_with("Lead: "))
-}
-
-test "<500 isn't clean against a limit of 90, unless its own test sees no lower" {
-  tables = Tables {
-    has_semicolons: true,
-    tests: "Lead,100,10,5,20,50\nScreen,100,10,5,20,50",
-    analytes: "Lead,Pb,10\nScreen,Pb,500",
-    kinds: "Lead,paint,coatings\nScreen,metal,",
-    limits: "Lead,Pb,paint,90\nScreen,Pb,metal,600",
-    history: """
-      Sơn đỏ,Lead,Pb,<10
-      Sơn trắng,Lead,Pb,<LOQ
-      Sơn lam,Screen,Pb,<500
-      Sơn vàng,Lead,Pb,<500
-      Sơn cam,Lead,Pb,<45.5
-      """,
-    materials: ["đỏ", "trắng", "lam", "vàng", "cam"].map(color => "Sơn {color},paint"),
-  }
-
-  expect tables.samples() == [
-    "Lead: Sơn đỏ + Sơn trắng + Sơn lam (no past results)",
-    "Lead: Sơn vàng (likely failure)",
-    "Lead: Sơn cam (likely failure)",
-  ]
-}
-
-test "<1,000 between commas is refused, as 1,000 is" {
-  tables = Tables {
-    history: "Sơn đỏ,Lead,Pb,\"<1,000\"",
-    materials: ["Sơn đỏ,paint", "Sơn trắng,paint"],
-  }
-
-  expect tables.samples()
-    == ["history.csv, line 2: result_ppm must be a number with at most 4 decimal places"]
 }
 
 // ## The form

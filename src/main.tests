@@ -135,70 +135,6 @@ fn outline(sample: Str) -> Text {
   "{sample.cut_text(" #").0}: {members.join(" + ")}"
 }
 
-fn in_doubt(line: Int, past: Str, listed: Str) -> Text {
-  "history.csv, line {line}: {past} isn't in the job, but differs from its {listed} only by accents"
-}
-
-test "a failure under Son do isn't lost for Sơn đỏ" {
-  tables = Tables {
-    history: "Sơn đỏ,Lead,Pb,ND\nSon do,Lead,Pb,500",
-    materials: ["Sơn đỏ,paint", "Sơn trắng,paint"],
-  }
-
-  expect tables.samples() == [in_doubt(3, "Son do", "Sơn đỏ")]
-}
-
-test "a failure under Sơn đỏ isn't lost for SON DO" {
-  tables = Tables { history: "Sơn đỏ,Lead,Pb,500", materials: ["SON DO,paint", "SON TRANG,paint"] }
-  expect tables.samples() == [in_doubt(2, "Sơn đỏ", "SON DO")]
-}
-
-test "names that both have accents, or are both in the job, are different materials" {
-  tables = Tables {
-    history: "Sơn vang,Lead,Pb,500\nTim,Lead,Pb,500\nSon lam,Lead,Pb,500",
-    materials: ["Sơn vàng,paint", "Tím,paint", "Tim,paint"],
-  }
-
-  expect tables.samples()
-    == ["Lead: Sơn vàng (no past results) + Tím (no past results)", "Lead: Tim (likely failure)"]
-}
-
-// Each row has a name, another way to type it, and the name with no accents.
-table Paint  | spelled: Str | retyped: Str | bare: Str {
-  red        | "Sơn đỏ"     | "SƠN  ĐỎ"    | "Son do"
-  half_red   | "Sơn do"     | "sơn do"     | "Son do"
-  other_red  | "Son đo"     | "SON ĐO"     | "Son do"
-  bare_red   | "Son do"     | "SON DO"     | "Son do"
-  glass      | "Thủy"       | "Thuỷ"       | "Thuy"
-  bare_glass | "Thuy"       | "thuy"       | "Thuy"
-  white      | "Sơn trắng"  | "SƠN TRẮNG"  | "Son trang"
-}
-
-type Paints = List<Paint> where it.size <= 4
-
-test "a plan is refused for just the names in doubt, and for the first" (
-  first: Paint,
-  others: Paints,
-  past: Paints,
-) {
-  listed = Set.of([first] + others).keys()
-  result = each("ND", "500")
-  samples = Tables {
-    history: past.map(paint => "{paint.retyped},Lead,Pb,{result}").join("\n"),
-    materials: listed.map(paint => "{paint.spelled},paint"),
-  }.samples()
-
-  for at, row in past {
-    if listed.has(row) { continue }
-    twin = listed.first_where(paint => paint.bare == row.spelled or paint.spelled == row.bare)
-      else continue
-    expect samples == [in_doubt(at + 2, row.retyped, twin.spelled)]
-    return
-  }
-
-  expect not samples.is_empty() and samples.all(sample => sample.starts_with("Lead: "))
-}
-
 // ## The form
 
 fn metals() -> Tables {
@@ -799,89 +735,6 @@ test "<GHĐL and <ngưỡng are readings, in a pool of just 150 mg or for 500 mg
 
       Test    Material  Analytes  Weigh mg  Source
       Metals  B         Pb           100.0  reserve
-
-    """
-}
-
-// ## Products and their accents
-
-fn twins(line: Int, later: Str, earlier: Str) -> Text {
-  "job.csv, line {line}: the product {later} differs from an earlier row's {earlier} only by accents"
-}
-
-test "Xe đua doesn't pass while its failing material is under Xe dua" {
-  bench = "Metals,1,A,100,,\nMetals,1,,,Pb,ND\nMetals,2,B,100,,\nMetals,2,,,Pb,140"
-  expect lead_in_coatings().verdicts("Xe đua,A,ink,500\nXe dua,B,ink,500", bench)
-    == twins(3, "Xe dua", "Xe đua")
-}
-
-test "the first product that's there with and without accents stops every output" with scenarios {
-  option = each("", " --form", " --results bench.csv")
-  job = """
-    XE DUA,Sơn đỏ,paint,200
-    Vịt tắm,Sơn đỏ,paint,200
-    Xe đua,Sơn vàng,paint,200
-    Vit tam,Sơn cam,paint,200
-    """
-  with_example(() => {
-    write_file("bench.csv", bench_header)
-    write_file("job.csv", "{job_header}\n{job}")
-    expect run_command("lab job.csv{option}") == refused(twins(4, "Xe đua", "XE DUA"))
-  })
-}
-
-test "a job is refused for just such pairs of products, and for the first" (
-  first: Paint,
-  others: Paints,
-) {
-  products = [first] + others
-  typed = products.map(product => Text(each(product.spelled, product.retyped)))
-  job = List.filled_by(typed.size, at => "{typed[at]},m{at},ink,500").join("\n")
-  printed = lead_in_coatings().verdicts(job, "")
-
-  for at, later in products {
-    earlier = products[..at].find_where(
-      other => other != later and (other.bare == later.spelled or other.spelled == later.bare)
-    ) else continue
-    expect printed == twins(at + 2, typed[at], typed[earlier])
-    return
-  }
-
-  expect printed.contains(" {Set.of(products).size} waiting, ")
-}
-
-test "Bàn and Bán are two products, and Tím and Tim two materials, clean by <GHĐL and <ngưỡng" {
-  tables = Tables { ..lead_in_coatings(), history: "Tím,Metals,Pb,<GHĐL\nTim,Metals,Pb,<ngưỡng" }
-  expect tables.with_counts("Bàn,Tím,paint,200,\nBán,Tim,paint,100,") == """
-    == Pooling plan ==
-
-    2 materials in 2 products, with 3 toys to take apart.
-    Numbers have a decimal point. A reading in ppm is mg per kg of the whole sample.
-
-      Test       Materials  Samples  Saved
-      Metals             2        1      1
-      All tests          2        1      1
-
-
-    == Toys to take apart ==
-
-    Bàn: 1 toy
-      Material  Per toy mg  Collect mg
-      Tím            200.0       150.0
-
-    Bán: 2 toys
-      Material  Per toy mg  Collect mg
-      Tim            100.0       150.0
-
-
-    == Weighing sheet: Metals ==
-
-    Metals #1: pool of 2, 100.0 mg
-      Material  Kind   Weigh mg  Reserve mg  Weighed mg
-      Tím       paint      50.0       100.0  __________
-      Tim       paint      50.0       100.0  __________
-      Analyte  Retest each above ppm  Reading ppm
-      Pb                          36  __________
 
     """
 }

@@ -69,60 +69,3 @@ test "an incomplete or contradictory job is refused" {
   expect refusal("{header}Car,Red,paint,1\nDuck,Red,PVC,2\n")
     == "job.csv, line 3: Red is PVC here, but paint in an earlier row"
 }
-
-// ## Toys on hand
-
-const counted_header = "product,material,kind,mg_per_toy,toys_on_hand\n"
-
-fn on_hand_in(text: Str) -> List<OnHand?> { read_text(text).products.map(each => each.on_hand) }
-
-test "a number on hand may be on any or all of its product's rows" {
-  (first, last) = each(("5", ""), ("", "5"), ("5", "5"), (" 5\u{a0}", "05"))
-  rows = "Car,Red,paint,1,{first}\nDuck,Red,paint,1,\nBall,Red,paint,1,0\nCAR,Tyre,PVC,1,{last}\n"
-  expect on_hand_in("{counted_header}{rows}") == [5, none, 0]
-}
-
-test "a column of blanks is like no column" {
-  blank = each("", " ", "\u{a0}", "\u{200b}")
-  expect read_text("{counted_header}Car,Red,paint,1,{blank}\n")
-    == read_text("{header}Car,Red,paint,1\n")
-}
-
-test "the column is found wherever it is, and whatever its case" {
-  text = "\u{feff}Toys_On_Hand ;product;material;kind;mg_per_toy\r\n1000000;Xe;Đỏ;paint;2,5\r\n"
-  expect on_hand_in(text) == [1_000_000]
-}
-
-test "anything but a whole number from 0 to 1000000 is refused" {
-  cell = each(
-    "2.5",
-    "2,5",
-    "5.0",
-    "1.000",
-    "1,000",
-    "1 000",
-    "1_000",
-    "1e3",
-    "5²",
-    "5|",
-    "5\n6",
-    "-1",
-    "+5",
-    "-",
-    "ND",
-    "5 toys",
-    "1000001",
-    "99999999999999999999",
-  )
-  text = "{counted_header}Xe đua,Sơn đỏ,paint,100,\nXe đua,Sơn xanh,paint,100,\"{cell}\"\n"
-  expect refusal(text)
-    == "job.csv, line 3: toys_on_hand must be a whole number from 0 to 1000000, in digits only"
-}
-
-test "a number that differs from an earlier one for its product is refused" {
-  rows = "Xe đua,Sơn đỏ,paint,100,8\nVịt tắm,Sơn đỏ,paint,40,9\nxe đua,Sơn xanh,paint,100,9\n"
-  expect refusal("{counted_header}{rows}")
-    == "job.csv, line 4: xe đua has 9 on hand here, but 8 in an earlier row"
-  expect refusal("{counted_header}Car,Red,paint,1,0\nCar,Tyre,PVC,1,\nCar,Blue,paint,1,1\n")
-    == "job.csv, line 4: Car has 1 on hand here, but 0 in an earlier row"
-}

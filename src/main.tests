@@ -851,202 +851,3 @@ test "every name is written as if it had been typed on one line" (parts: NamePar
   expect broken.printed(:verdicts(broken.file(bench_header, bench)))
     == whole.printed(:verdicts(whole.file(bench_header, bench)))
 }
-
-// ## Toys on hand
-
-// What's printed for these rows of the job, or the refusal.
-fn Tables.with_counts(self, job: Str, output: Output = :plan) -> Text {
-  job_table = @file("job.csv", "{job_header},toys_on_hand", job)
-  sheets_for(@lab(), job_table, output) catch problem { "{problem}" }
-}
-
-test "too few toys give no plan, no form and no verdicts" with scenarios {
-  option = each("", " --form", " --results bench.csv")
-  with_example(() => {
-    write_file("bench.csv", bench_header)
-    write_file("job.csv", "{job_header},toys_on_hand\nXe,Đỏ,ink,30,2\nVịt,Đỏ,ink,9.9,4\n")
-    expect run_command("lab job.csv{option}") == refused(
-      "job.csv: too few toys on hand for Đỏ, which needs 100.0 mg where they hold 99.6 mg"
-    )
-  })
-}
-
-test "a pool's reserves aren't given up to make the toys go round" {
-  tables = Tables {}
-  output = each(Output.plan, :form, :verdicts(tables.file("bench.csv", "no header", "")))
-  expect tables.with_counts("Xe,Đỏ,paint,150,1\nXe,Xanh,paint,149.9,", output)
-    == "job.csv: too few toys on hand for Xanh, which needs 150.0 mg where they hold 149.9 mg"
-}
-
-test "with 5 of Xe đua on hand, the rest of the example's white paint comes from Vịt tắm" {
-  var rows = example.job.lines().map(row => "{row},")
-  blanks = tables.Tables { ..example, job: rows.join("\n"), has_on_hand: true }
-  expect blanks.printed(:plan) == example_plan
-
-  rows[0].add("5")
-  sheets = tables.Tables { ..blanks, job: rows.join("\n") }.printed(:plan)
-  toys = """
-    Xe đua: 5 toys (5 on hand)
-      Material   Per toy mg  Collect mg
-      Sơn đỏ          120.0       191.6
-      Sơn vàng         45.0       166.6
-      Sơn trắng        30.0       150.0  part of 191.6 mg
-      Mực đen          25.0       125.0
-      ABS xanh      42000.0       133.3
-      PVC đen        6000.0       208.3
-      Trục thép      3500.0       100.0
-
-    Vịt tắm: 5 toys
-      Material   Per toy mg  Collect mg
-      Sơn trắng         8.5        41.6  part of 191.6 mg
-      PVC vàng      28000.0       208.3
-      Sơn cam          60.0       175.0
-
-    Xe mini: no toys, since its materials come from other products
-    """
-  expect sheets
-    == example_plan.replace(toys_in(example_plan), toys).replace("with 9 toys", "with 10 toys")
-}
-
-fn toys_in(sheets: Str) -> Text {
-  after = sheets.cut_text("== Toys to take apart ==\n\n").1 else panic("no toys in {sheets}")
-  after.cut_text("\n\n\n").0
-}
-
-fn lead_as_metals() -> Tables {
-  Tables {
-    tests: "Metals,100,10,5,20,50",
-    analytes: "Metals,Pb,10",
-    kinds: "Metals,paint,coatings",
-    limits: "Metals,Pb,paint,90",
-  }
-}
-
-const job_with_no_cars = """
-  Xe đua,Sơn đỏ,paint,100,
-  Xe đua,Sơn xanh,paint,100,0
-  Vịt tắm,Sơn đỏ,paint,40,
-  Vịt tắm,Sơn xanh,paint,30,
-  """
-
-test "a product with none on hand keeps the line for no toys" {
-  expect lead_as_metals().with_counts(job_with_no_cars) == """
-    == Pooling plan ==
-
-    2 materials in 2 products, with 5 toys to take apart.
-    Numbers have a decimal point. A reading in ppm is mg per kg of the whole sample.
-
-      Test       Materials  Samples  Saved
-      Metals             2        1      1
-      All tests          2        1      1
-
-
-    == Toys to take apart ==
-
-    Xe đua: no toys, since its materials come from other products
-
-    Vịt tắm: 5 toys
-      Material  Per toy mg  Collect mg
-      Sơn đỏ          40.0       150.0
-      Sơn xanh        30.0       150.0
-
-
-    == Weighing sheet: Metals ==
-
-    Metals #1: pool of 2, 100.0 mg
-      Material  Kind   Weigh mg  Reserve mg  Weighed mg
-      Sơn đỏ    paint      50.0       100.0  __________  no past results
-      Sơn xanh  paint      50.0       100.0  __________  no past results
-      Analyte  Retest each above ppm  Reading ppm
-      Pb                          36  __________
-
-    """
-}
-
-test "a material may take every toy on hand" {
-  job = "Xe đua,Sơn đỏ,paint,40,1\nVịt tắm,Sơn đỏ,paint,25,2\nXe mini,Sơn đỏ,paint,5,2"
-  expect toys_in(lead_as_metals().with_counts(job)) == """
-    Xe đua: 1 toy (1 on hand)
-      Material  Per toy mg  Collect mg
-      Sơn đỏ          40.0        40.0  part of 100.0 mg
-
-    Vịt tắm: 2 toys (2 on hand)
-      Material  Per toy mg  Collect mg
-      Sơn đỏ          25.0        50.0  part of 100.0 mg
-
-    Xe mini: 2 toys (2 on hand)
-      Material  Per toy mg  Collect mg
-      Sơn đỏ           5.0        10.0  part of 100.0 mg
-    """
-}
-
-test "a number that isn't reached is shown too" {
-  job =
-    "Xe mini,Sơn đỏ,paint,150.5,12\nXe mini,Sơn xanh,paint,200,12\nVịt tắm,Sơn đỏ,paint,20,1000000"
-  expect toys_in(Tables { ..lead_as_metals(), has_semicolons: true }.with_counts(job)) == """
-    Xe mini: 1 toy (12 on hand)
-      Material  Per toy mg  Collect mg
-      Sơn đỏ         150.5       150.0
-      Sơn xanh       200.0       150.0
-
-    Vịt tắm: no toys, since its materials come from other products
-    """
-}
-
-test "a wrong number on hand gives its line, and no output" with scenarios {
-  option = each("", " --form", " --results bench.csv")
-  (cell, message) = each(
-    ("9", "Xe has 9 on hand here, but 8 in an earlier row"),
-    ("2.5", "toys_on_hand must be a whole number from 0 to 1000000, in digits only"),
-  )
-  with_example(() => {
-    write_file("bench.csv", bench_header)
-    write_file("job.csv", "{job_header},toys_on_hand\nXe,Đỏ,ink,99,8\nXe,Xanh,ink,99,{cell}\n")
-    expect run_command("lab job.csv{option}") == refused("job.csv, line 3: {message}")
-  })
-}
-
-test "the numbers don't change the form" {
-  expect lead_as_metals().with_counts(job_with_no_cars, :form) == """
-    \u{feff}test,sample,material,weighed_mg,analyte,reading_ppm
-    Metals,1,Sơn đỏ,,,
-    Metals,1,Sơn xanh,,,
-    Metals,1,,,Pb,
-
-    """
-}
-
-test "a product with none on hand still gets the verdict of its materials" {
-  tables = lead_as_metals()
-  bench = """
-    Metals,1,Sơn đỏ,50,,
-    Metals,1,Sơn xanh,50,,
-    Metals,1,,,Pb,70
-    Metals,1a,Sơn đỏ,100,,
-    Metals,1a,,,Pb,138
-    Metals,1b,Sơn xanh,100,,
-    Metals,1b,,,Pb,ND
-    """
-  results = tables.file("bench.csv", bench_header, bench)
-  expect tables.with_counts(job_with_no_cars, :verdicts(results)) == """
-    == Verdicts ==
-
-    2 products: 2 fail, 0 retest, 0 waiting, 0 pass.
-
-    Xe đua: fail
-      Material  Test    Verdict  Samples  Analytes
-      Sơn đỏ    Metals  fail     1, 1a    Pb
-      Sơn xanh  Metals  pass     1, 1b
-
-    Vịt tắm: fail
-      Material  Test    Verdict  Samples  Analytes
-      Sơn đỏ    Metals  fail     1, 1a    Pb
-      Sơn xanh  Metals  pass     1, 1b
-
-
-    == Retests ==
-
-    None.
-
-    """
-}

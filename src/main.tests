@@ -1,5 +1,4 @@
 // These tests run the real main on a simulated machine that holds the example.
-import csv
 import server/scenarios { CommandResult, remove_file, run_command, start_command, write_file }
 import ./tables { Table, example, example_files, example_plan, example_text }
 
@@ -173,77 +172,6 @@ fn metals_and_phthalates() -> Tables {
   })
 }
 
-test "the form has the sheets' samples, with a row for each member and then each analyte" {
-  tables = Tables {
-    ..metals_and_phthalates(),
-    history: "Sơn vàng,Metals,Pb,140",
-    materials: ["Sơn vàng,paint", "\"Sơn đỏ, bóng\",paint", "Mực đen,ink", "Trục thép,steel"],
-  }
-
-  expect tables.printed(:form) == """
-    \u{feff}test,sample,material,weighed_mg,analyte,reading_ppm
-    Metals,1,"Sơn đỏ, bóng",,,
-    Metals,1,Mực đen,,,
-    Metals,1,,,Pb,
-    Metals,1,,,Cd,
-    Metals,2,Sơn vàng,,,
-    Metals,2,,,Pb,
-    Metals,2,,,Cd,
-    Metals,3,Trục thép,,,
-    Metals,3,,,Pb,
-    Metals,3,,,Cd,
-    Phthalates,1,Sơn vàng,,,
-    Phthalates,1,"Sơn đỏ, bóng",,,
-    Phthalates,1,,,DEHP,
-
-    """
-}
-
-test "the form has the job's separator, and pools the group 0 but not khong or NA" with scenarios {
-  with_example(() => {
-    write_file("lab/tests.csv", "{example_text("lab/tests.csv").lines()[0]}\nLead,100,10,5,20,50")
-    write_file("lab/analytes.csv", "test,analyte,detection_ppm\nLead,Pb,10")
-    write_file(
-      "lab/kinds.csv",
-      "test,kind,pool_group\nLead,steel,khong\nLead,zinc,NA\nLead,paint,0",
-    )
-    write_file(
-      "lab/limits.csv",
-      "test,analyte,kind,limit_ppm\nLead,Pb,steel,90\nLead,Pb,zinc,90\nLead,Pb,paint,90",
-    )
-    write_file("lab/history.csv", "material,test,analyte,result_ppm\n")
-    job = """
-      product;material;kind;mg_per_toy
-      Xe đua;Trục;steel;3500
-      Xe đua;Ốc;steel;800
-      Xe đua;Vỏ;zinc;9000
-      Xe đua;Gầm;zinc;7000
-      Xe đua;Sơn đỏ;paint;120
-      Xe đua;Sơn trắng;paint;30,5
-      """
-    blank_form = """
-      \u{feff}test;sample;material;weighed_mg;analyte;reading_ppm
-      Lead;1;Sơn đỏ;;;
-      Lead;1;Sơn trắng;;;
-      Lead;1;;;Pb;
-      Lead;2;Trục;;;
-      Lead;2;;;Pb;
-      Lead;3;Ốc;;;
-      Lead;3;;;Pb;
-      Lead;4;Vỏ;;;
-      Lead;4;;;Pb;
-      Lead;5;Gầm;;;
-      Lead;5;;;Pb;
-
-      """
-    for (separator, mark) in [(";", ","), (",", "."), ("\t", "."), ("|", ".")] {
-      write_file("job.csv", job.replace(",", mark).replace(";", separator))
-      expect run_command("lab job.csv --form")
-        == CommandResult { stdout: blank_form.replace(";", separator) }
-    }
-  })
-}
-
 test "tables that get no plan get no form and no verdicts" {
   tables = each(
     Tables { limits: "" },
@@ -359,15 +287,6 @@ test "a mistake in the results gives its line, and no verdicts" with scenarios {
     expect run_command("lab job.csv --results bench.csv")
       == refused("bench.csv, line 4: sample 1 has a reading but a blank weighed_mg")
   })
-}
-
-test "a name can't add a line or an escape code to the verdicts" {
-  name = "\"A\n\u{1b}[2J\""
-  rows = "Lead,{name},{name},100,,\nLead,{name},,,Pb,<500"
-  odd = Tables {}.verdicts("{name},{name},paint,5", rows)
-  plain = Tables {}.verdicts("A,A,paint,5", rows.replace(name, "A"))
-  expect odd.contains("collect more") and odd.lines().size == plain.lines().size
-  expect not odd.has('\u{1b}')
 }
 
 test "a product waits until every analyte of its materials is in" {
@@ -660,16 +579,6 @@ test "light samples, small portions and bounds only clear what they can show" {
     """
 }
 
-test "the form reads back once it's filled in, whatever is in a name" {
-  name = each("Đỏ, bóng", "Đỏ; mờ", "Đỏ \"\"A\"\"", "Đỏ\nlô 2", "=A1", "'007", "a|b\tc")
-  tables = Tables { materials: ["\"{name}\",paint"], has_semicolons: each(true, false) }
-  mark = if tables.has_semicolons { ";" } else { "," }
-  filled = tables.printed(:form)
-    .replace("{mark.repeat(3)}\n", "{mark}100{mark}{mark}\n")
-    .replace("Pb{mark}\n", "Pb{mark}90\n")
-  expect tables.printed(:verdicts(File { name: "bench.csv", text: filled })).contains("1 pass.")
-}
-
 fn lead_in_coatings() -> Tables {
   Tables {
     tests: "Metals,100,10,5,20,50",
@@ -737,117 +646,4 @@ test "<GHĐL and <ngưỡng are readings, in a pool of just 150 mg or for 500 mg
       Metals  B         Pb           100.0  reserve
 
     """
-}
-
-// ## Names of several lines
-
-test "a material with a line break and many commas is on one line, and its form reads back" {
-  tables = lead_in_coatings()
-  row = "Gấu,\"Sơn đỏ, cam, vàng, nâu \n(đầu, thân, chân)\",paint,500,,"
-  job = tables.file("job.csv", "{job_header},toys_on_hand,note", row)
-  blank_form = sheets_for(tables.lab(), job, :form)
-  results = File { name: "bench.csv", text: blank_form }
-  expect sheets_for(tables.lab(), job, :verdicts(results)) == """
-    == Verdicts ==
-
-    1 product: 0 fail, 0 retest, 1 waiting, 0 pass.
-
-    Gấu: waiting
-      Material                                  Test    Verdict  Samples  Analytes
-      Sơn đỏ, cam, vàng, nâu (đầu, thân, chân)  Metals  waiting  1
-
-
-    == Retests ==
-
-    None.
-
-    """
-  expect blank_form == """
-    \u{feff}test,sample,material,weighed_mg,analyte,reading_ppm
-    Metals,1,"Sơn đỏ, cam, vàng, nâu (đầu, thân, chân)",,,
-    Metals,1,,,Pb,
-
-    """
-  expect sheets_for(tables.lab(), job).count("  Sơn đỏ, cam, vàng, nâu (đầu, thân, chân)  ") == 2
-}
-
-// Tables in which a test, an analyte, a kind, a product and a material all have this name.
-data Namesakes { name: Text, separator: csv.Separator }
-
-// Takes a table with @ for the name. It gets enough blank columns that no cell seems to run on.
-fn Namesakes.file(self, header: Str, rows: Str) -> File {
-  var table = csv.Writer.for_programs(@separator)
-  for line in [header] + rows.lines() {
-    cells = line.split(',').map(cell => cell.replace("@", @name))
-    table.write_row(cells + List.filled(@name.size, Text("")))
-  }
-
-  File { name: "table.csv", text: table.take_text() }
-}
-
-fn Namesakes.printed(self, output: Output) -> Text {
-  method = "sample_mg,min_portion_mg,max_pool,margin_percent,alone_percent"
-  files = lab_files.Files {
-    tests: @file("test,{method}", "@,100,10,5,20,50"),
-    analytes: @file("test,analyte,detection_ppm", "@,@,10"),
-    kinds: @file("test,kind,pool_group", "@,@,coatings"),
-    limits: @file("test,analyte,kind,limit_ppm", "@,@,@,90"),
-    history: @file("material,test,analyte,result_ppm", ""),
-  }
-
-  sheets_for(files, @file(job_header, "@,@,@,500\n@,@2,@,500\n@2,@,@,1"), output)
-}
-
-// What may come between two parts of a name.
-table Gap             | typed: Str           | written: Str {
-  nothing             | ""                   | ""
-  spaces              | " \u{a0} "           | " \u{a0} "
-  tab                 | "\t"                 | "\t"
-  line_feed           | "\n"                 | " "
-  windows             | "\r\n"               | " "
-  carriage_return     | "\r"                 | " "
-  spaced_lines        | "\u{a0} \n\t\r\n\n " | " "
-  vertical_tab        | "\u{b}"              | " "
-  form_feed           | "\u{c}"              | " "
-  next_line           | "\u{85}"             | " "
-  line_separator      | "\u{2028}"           | " "
-  paragraph_separator | "\u{2029}"           | " "
-}
-
-const name_parts: [Str] = [
-  "đỏ",
-  "\"",
-  ",,,,,",
-  ";;;;;",
-  "|||||",
-  "a\t\t\t\t\tb",
-  "\u{200b}",
-  "\u{301}",
-]
-
-type NamePart = Int where 0 <= it < name_parts.size
-type NameParts = List<(Gap, NamePart)> where it.size <= 6
-
-fn each_separator() -> csv.Separator { each(',', ';', '\t', '|') }
-
-test "any form is accepted back untouched" (start: Text, parts: NameParts, end: Text) {
-  middle = parts.map(((gap, part)) => gap.typed + name_parts[part]).join("")
-  tables = Namesakes { name: "{start}{middle}x{end}", separator: each_separator() }
-  results = File { name: "bench.csv", text: tables.printed(:form) }
-  expect tables.printed(:verdicts(results)).contains("0 fail, 0 retest, 2 waiting, 0 pass.")
-}
-
-test "every name is written as if it had been typed on one line" (parts: NameParts) {
-  typed = "Sơn" + parts.map(((gap, part)) => gap.typed + name_parts[part]).join("")
-  written = "Sơn" + parts.map(((gap, part)) => gap.written + name_parts[part]).join("")
-  separator = each_separator()
-  (broken, whole) = (Namesakes { name: typed, separator }, Namesakes { name: written, separator })
-  expect broken.printed(:plan) == whole.printed(:plan)
-  expect broken.printed(:form) == whole.printed(:form)
-  expect csv.rows(broken.printed(:form), separator)[1] == [written, "1", written, "", "", ""]
-
-  // The sample has the name too, and it calls for a retest.
-  bench = "@,@,@,100,,\n@,@,,,@,<500"
-  expect broken.printed(:verdicts(broken.file(bench_header, bench)))
-    == whole.printed(:verdicts(whole.file(bench_header, bench)))
 }

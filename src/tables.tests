@@ -11,7 +11,7 @@ pub table Table | file_name: Str | header: Str {
   limits        | "limits.csv"   | "test,analyte,kind,limit_ppm"
   history       | "history.csv"  | "material,test,analyte,result_ppm"
   job           | "job.csv"      | "product,material,kind,mg_per_toy"
-  results       | "bench.csv"    | "\u{feff}test,sample,material,weighed_mg,analyte,reading_ppm"
+  results       | "bench.csv"    | "test,sample,material,weighed_mg,analyte,reading_ppm"
 }
 
 // The rows of each table, below its header. Unless a test says otherwise, the lab has one test, for

@@ -1,5 +1,6 @@
 import ./fixtures { job_of, lead_test, method }
 import ./lab { Analyte, KindRule, Method }
+import ./tables { Tables }
 
 const header = "test,sample,material,weighed_mg,analyte,reading_ppm\n"
 
@@ -71,6 +72,10 @@ test reading_of {
   "\u{a0}"   => none
 }
 
+test "<GHĐL and <ngưỡng are readings of nothing found" {
+  expect reading_of(each("<GHĐL", "<ngưỡng", "<ngu\u{31b}o\u{31b}\u{303}ng")) == :below(0)
+}
+
 test "a reading that can't be used is refused, and no part of it is taken for the whole" {
   start = each("", "<", ">")
   rest = each("-1", "2,5", "0.00001", "1000001", "5 ppm", "5 / 140", "5|140", "5\n140", "<>5")
@@ -129,6 +134,17 @@ test "a kind with no group is only accepted alone" {
   expect refusal_of_pool([first, second]) == "3: m{second} can't be pooled with m{first} for Lead"
 }
 
+test "a reading needs its sample's members and all their masses" {
+  expect refusal("Lead,1,,,Pb,\nLead,2,m0,,,\nLead,2,,,Pb,") == "accepted"
+  expect refusal("Azo,1,m0,100,,\nLead,1,,,Pb,ND") == "3: sample 1 has a reading but no members"
+  expect refusal("Lead,1,m0,50,,\nLead,1,,,Pb,ND\nLead,1,m1,,,")
+    == "3: sample 1 has a reading but a blank weighed_mg"
+  expect refusal("Lead,1,m0,,,\nAzo,2,,,Amine,5\nLead,1,,,Pb,5")
+    == "3: sample 2 has a reading but no members"
+}
+
+// ## Pools that are too heavy
+
 const too_heavy = "the masses in sample 1 of Lead add up to more than 1.5 times its sample_mg"
 
 // In tenths of a milligram, with 0 for a blank. A full sample is 1000.
@@ -152,11 +168,63 @@ test "a sample is refused at the first line where it's a pool of over 150 mg, an
   expect refusal(rows) == expected
 }
 
-test "a reading needs its sample's members and all their masses" {
-  expect refusal("Lead,1,,,Pb,\nLead,2,m0,,,\nLead,2,,,Pb,") == "accepted"
-  expect refusal("Azo,1,m0,100,,\nLead,1,,,Pb,ND") == "3: sample 1 has a reading but no members"
-  expect refusal("Lead,1,m0,50,,\nLead,1,,,Pb,ND\nLead,1,m1,,,")
-    == "3: sample 1 has a reading but a blank weighed_mg"
-  expect refusal("Lead,1,m0,,,\nAzo,2,,,Amine,5\nLead,1,,,Pb,5")
-    == "3: sample 2 has a reading but no members"
+// The verdicts or the refusal, for a job with the paints A to E.
+fn verdicts_for(results: Str) -> Text {
+  job = "ABCDE".chars.map(name => "Bút,{name},paint,500").join("\n")
+  Tables { job, results }.outcome(:verdicts)
+}
+
+test "a mass of 50.0 that's typed as 500 doesn't clear a member of a pool" {
+  results = """
+    Lead,1,A,500,,
+    Lead,1,B,50,,
+    Lead,1,,,Pb,60
+    Lead,1b,B,100,,
+    Lead,1b,,,Pb,ND
+    """
+  expect verdicts_for(results) == "refused: bench.csv, line 3: {too_heavy}"
+}
+
+test "a pool is refused at the line that makes it too heavy, before it's fully weighed or read" {
+  results = """
+    Lead,1,A,75,,
+    Lead,1,B,,,
+    Lead,1,C,75,,
+    Lead,1,D,0.1,,
+    Lead,1,E,20,,
+    """
+  expect verdicts_for(results) == "refused: bench.csv, line 5: {too_heavy}"
+}
+
+test "a pool of just 150 mg is judged, and so is 500 mg alone" {
+  results = """
+    Lead,1,A,100,,
+    Lead,1,B,50,,
+    Lead,1,,,Pb,30
+    Lead,2,C,500,,
+    Lead,2,,,Pb,ND
+    Lead,3,D,50,,
+    Lead,3,E,50,,
+    Lead,3,,,Pb,ND
+    """
+  expect verdicts_for(results) == """
+    == Verdicts ==
+
+    1 product: 0 fail, 1 retest, 0 waiting, 0 pass.
+
+    Bút: retest
+      Material  Test  Verdict  Samples  Analytes
+      A         Lead  pass     1
+      B         Lead  retest   1        Pb
+      C         Lead  pass     2
+      D         Lead  pass     3
+      E         Lead  pass     3
+
+
+    == Retests ==
+
+      Test  Material  Analytes  Weigh mg  Source
+      Lead  B         Pb           100.0  reserve
+
+    """
 }

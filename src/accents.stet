@@ -2,14 +2,14 @@
 // job's, or two products.
 
 import unicode
-import ./history { PastResult }
+import ./history { Finding, PastResult }
 import ./input { File, Place, key }
 import ./job { Job, Product }
 
 // Fails at the first row that's in doubt. Nobody can be sure whether it's for the job's material,
 // so it can be neither counted nor skipped.
-pub fn check(file: File, results: [PastResult], job: Job) {
-  claim fails == any past in results { is_in_doubt(past, job) }
+pub fn check(file: File, findings: [Finding], job: Job) {
+  claim fails == any finding in findings { is_in_doubt(finding.row, job) }
 
   // Each of these has the name of the first material with that key.
   var by_key = Map<Text, Text>(), by_plain_key = Map<Text, Text>()
@@ -30,11 +30,11 @@ pub fn check(file: File, results: [PastResult], job: Job) {
     _ = by_plain_key.get_or_insert(plain(material.key), material.name)
   }
 
-  for past in results {
-    name = past.material
+  for finding in findings {
+    name = finding.row.material
     if by_key.has(name.key) { continue }
     listed = by_plain_key.get(name.key) else by_key.get(plain(name.key)) else continue
-    fail Place { file, line: past.line }.problem(
+    fail Place { file, line: finding.row.line }.problem(
       "{name.typed} isn't in the job, but differs from its {listed} only by accents"
     )
   }

@@ -2,9 +2,7 @@
 // one shows about its members.
 
 import ./lab { Level, Limit, Mass, Method, Test }
-
-// ND and <LOQ are `below(0)`, since they have no number and so leave the level at the floor.
-pub type Reading = exactly(Level) | below(Level) | above(Level)
+import ./reading { Reading }
 
 // `material` is a position in the job. `mass` is none until it has been weighed.
 pub data Portion { material: Size, mass: Mass? }

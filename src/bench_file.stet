@@ -1,13 +1,13 @@
 // Reads the form once the bench has filled it in. Its rows may come in any order.
 
 import csv { Csv }
-import ./bench { Portion, Reading, Run }
-import ./bound
+import ./bench { Portion, Run }
 import ./form
 import ./input { File, Place, Rows, Spelling, key }
 import ./job { Job }
 import ./lab { KindRule, Level, Mass, Test }
 import ./lab_files { find_analyte, find_test }
+import ./reading { Reading, lower_bound, upper_bound }
 
 data MassCell { weighed_mg: Mass }
 data ReadingCell { reading_ppm: Level }
@@ -79,9 +79,9 @@ fn mass_in(rows: Rows, cell: Str) -> Mass? {
 
 fn reading_in(rows: Rows, cell: Str) -> Reading? {
   if not is_filled(cell) { return none }
-  if bound.upper(rows, "reading_ppm", cell) is some(number) { return :below(number) }
-  if bound.lower(rows, "reading_ppm", cell) is some(number) { return :above(number) }
-  :exactly(rows.read<ReadingCell>().reading_ppm)
+  upper_bound(rows, "reading_ppm", cell)
+    else lower_bound(rows, "reading_ppm", cell)
+    else :exactly(rows.read<ReadingCell>().reading_ppm)
 }
 
 fn Listed.add_portion(edit self, row: Place, test: Test, job: Job, portion: Portion) {

@@ -1,9 +1,10 @@
 // Values that the tests of several modules start from.
 
-import ./bench { Portion, Reading, Run }
+import ./bench { Portion, Run }
 import ./job { Job, Material, OnHand, Product, Source }
 import ./lab { Analyte, KindRule, Level, Limit, Mass, Method, PoolGroup, Test }
 import ./pool { Member }
+import ./reading { Reading }
 
 pub const method = Method {
   sample: 100,

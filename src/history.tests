@@ -9,23 +9,25 @@ import ./tables { Tables, example, metals, one_product }
 
 // ## Finding the highest results
 
-fn row(material: Str, test: Str, analyte: Str, found: Level) -> PastResult {
-  PastResult {
+fn finding(material: Str, test: Str, analyte: Str, level: Level) -> Finding {
+  row = PastResult {
     line: 2,
     material: Spelling(material),
     test: Spelling(test),
     analyte: Spelling(analyte),
-    found,
+    reading: :exactly(level),
   }
+
+  Finding { row, level }
 }
 
 expect highest([], metals_test()).is_empty()
 
 test "the highest result counts, in any order and however its names are typed" {
   var rows = [
-    row("Sơn đỏ", "Metals", "Cd", 80.5),
-    row("SƠN ĐỎ", "metals", "CD", 12),
-    row("So\u{31b}n đo\u{309}", "METALS", "cd", 0),
+    finding("Sơn đỏ", "Metals", "Cd", 80.5),
+    finding("SƠN ĐỎ", "metals", "CD", 12),
+    finding("So\u{31b}n đo\u{309}", "METALS", "cd", 0),
   ]
 
   rows.swap(0, each(0..3))
@@ -34,11 +36,11 @@ test "the highest result counts, in any order and however its names are typed" {
 
 test "a result counts only for its own material and analyte, from whichever test" {
   rows = [
-    row("Red", "Metals", "Pb", 7),
-    row("Red", "Total lead", "Pb", 900),
-    row("Blue", "Metals", "Cd", 8),
-    row("Green", "Total lead", "Pb", 900),
-    row("White", "Total lead", "Pb soluble", 900),
+    finding("Red", "Metals", "Pb", 7),
+    finding("Red", "Total lead", "Pb", 900),
+    finding("Blue", "Metals", "Cd", 8),
+    finding("Green", "Total lead", "Pb", 900),
+    finding("White", "Total lead", "Pb soluble", 900),
   ]
 
   expect highest(rows, metals_test())

@@ -1,15 +1,15 @@
 // Reads the lab's standing tables, and checks that they agree with each other.
 
 import csv { Csv }
-import ./bound
-import ./history { PastResult }
+import ./history { Finding, PastResult }
 import ./input { File, Name, Place, Spelling, key }
 import ./lab { Analyte, KindRule, Level, Limit, Margin, Mass, Method, Percent, PoolSize, Test }
+import ./reading
 
 pub data Files { tests: File, analytes: File, kinds: File, limits: File, history: File }
 
-// `results` has the rows of history.csv, each with what it counts as.
-pub data Lab { tests: List<Test>, results: List<PastResult> }
+// `findings` has an item for each row of history.csv.
+pub data Lab { tests: List<Test>, findings: List<Finding> }
 
 data TestRow {
   test: Name,
@@ -38,14 +38,14 @@ pub fn read(files: Files) -> Lab {
     every test in result.tests { lab.is_complete(test) }
   }
 
-  claim if succeeds { has_history_of(files.history, result.results, result.tests) }
+  claim if succeeds { has_history_of(files.history, result.findings, result.tests) }
 
   var tests = read_tests(files.tests)
   read_analytes(files.analytes, edit tests)
   read_kinds(files.kinds, edit tests)
   read_limits(files.limits, edit tests)
-  results = read_history(files.history, edit tests)
-  Lab { tests, results }
+  findings = read_history(files.history, edit tests)
+  Lab { tests, findings }
 }
 
 fn read_tests(file: File) -> List<Test> {
@@ -189,44 +189,41 @@ spec fn can_detect(tests: [Test], limits: Map<(Size, Size, Text), Limit>) -> Boo
 
 spec fn awaits_history(test: Test) -> Bool { test.analytes.size > 0 and test.history.is_empty() }
 
-fn read_history(file: File, edit tests: List<Test>) -> List<PastResult> {
+fn read_history(file: File, edit tests: List<Test>) -> List<Finding> {
   proved require every test in tests { lab.is_complete(test) }
   claim every test in tests { lab.is_complete(test) }
   claim if succeeds { has_history_of(file, result, tests) }
 
-  var results = past_results(file)
-  for edit past in results { past.found = counted(file, tests, past) }
+  var findings = List<Finding>()
+  for row in take past_results(file) { findings.push(finding_in(file, tests, row)) }
   for edit test in tests {
-    test.history = history.highest(results, test)
-    test.tested = history.tested_by(results, test)
+    test.history = history.highest(findings, test)
+    test.tested = history.tested_by(findings, test)
   }
 
-  results
+  findings
 }
 
-// Returns what the row counts as in every test. It fails for an unknown test or analyte, whose
-// result would otherwise be lost.
-fn counted(file: File, tests: [Test], past: PastResult) -> Level {
-  claim if succeeds { history.counts_as(past, result, tests) }
+// Fails for an unknown test or analyte, whose result would otherwise be lost.
+fn finding_in(file: File, tests: [Test], take row: PastResult) -> Finding {
+  claim if succeeds {
+    result.row == old row and history.counts_as(result.row, result.level, tests)
+  }
 
-  row = Place { file, line: past.line }
-  test = tests[find_test(row, tests, past.test)]
-  analyte = find_analyte(row, test, past.analyte)
-
-  // A bound above the detection limit means that the run couldn't see as low as it should have, so
-  // the material may hold that much.
-  if past.is_bound and past.found <= test.analytes[analyte].detection { 0 } else { past.found }
+  place = Place { file, line: row.line }
+  test = tests[find_test(place, tests, row.test)]
+  analyte = test.analytes[find_analyte(place, test, row.analyte)]
+  Finding { level: history.level_of(row.reading, analyte.detection), row }
 }
 
-// The results are the file's rows with what each counts as, and each test has the highest of them.
-pub spec fn has_history_of(file: File, results: [PastResult], tests: [Test]) -> Bool {
+// The findings are the file's rows with what each counts as, and each test has the highest of them.
+pub spec fn has_history_of(file: File, findings: [Finding], tests: [Test]) -> Bool {
   past_results(file) returns rows
-    and rows.size == results.size
+    and rows.size == findings.size
     and (every at, row in rows {
-      results[at] == PastResult { ..row, found: results[at].found }
-        and history.counts_as(row, results[at].found, tests)
+      findings[at].row == row and history.counts_as(row, findings[at].level, tests)
     })
-    and every test in tests { history.is_recorded(results, test) }
+    and every test in tests { history.is_recorded(findings, test) }
 }
 
 pub fn past_results(file: File) -> List<PastResult> {
@@ -238,9 +235,8 @@ pub fn past_results(file: File) -> List<PastResult> {
       material: rows.name("material", row.material),
       test: rows.name("test", row.test),
       analyte: rows.name("analyte", row.analyte),
-      found: bound.upper(rows, "result_ppm", row.result_ppm)
-        else rows.read<MeasuredRow>().result_ppm,
-      is_bound: row.result_ppm.starts_with("<"),
+      reading: reading.upper_bound(rows, "result_ppm", row.result_ppm)
+        else :exactly(rows.read<MeasuredRow>().result_ppm),
     })
   }
 

@@ -126,7 +126,7 @@ pub fn sheets_for(files: lab_files.Files, job_table: File, output: Output = :pla
 
   lab = lab_files.read(files)
   job = job_file.read(job_table, lab.tests)
-  accents.check(files.history, lab.results, job)
+  accents.check(files.history, lab.findings, job)
   match output {
     :plan => report.text(lab.tests, job, plan.make(lab.tests, job))
     :form => form.text(lab.tests, job, plan.make(lab.tests, job), job_file.separator(job_table))

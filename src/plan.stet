@@ -142,7 +142,7 @@ pub spec fn has_low_results(
   rule.limits.size == test.analytes.size and every past in results {
     every at, limit in rule.limits {
       if past.material.key == key(material.name) and history.measures(past, test, at) {
-        past.found.units * 100 < limit.units * test.method.alone_percent
+        history.number_in(past).units * 100 < limit.units * test.method.alone_percent
           or history.counts_as(past, 0, tests)
       }
     }

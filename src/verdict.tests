@@ -1,5 +1,5 @@
-import ./bench { Reading }
 import ./fixtures { job_of, lead_test, metals_test, run_of }
+import ./reading { Reading }
 
 fn alone(lead: Reading?, cadmium: Reading?, material: Size = 0) -> Run {
   run_of([(material, 100)], [lead, cadmium])

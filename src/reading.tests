@@ -1,11 +1,11 @@
 import ./input { File }
 
-// What `upper` makes of a cell: its number, or the refusal.
+// What `upper_bound` makes of a cell: its reading, or the refusal.
 fn outcome_of(cell: Str) -> Text {
   file = File { name: "a.csv", text: "ppm" }
   rows = input.rows<Number>(file)
-  number = upper(rows, "ppm", cell) catch problem { return problem.message }
-  "{number else panic("{cell} is a bound")}"
+  bound = upper_bound(rows, "ppm", cell) catch problem { return problem.message }
+  "{bound else panic("{cell} is a bound")}"
 }
 
 // These are of Vietnamese, as any keyboard types it, and of some other languages.

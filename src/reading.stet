@@ -1,28 +1,34 @@
-// Reads a result that only gives a bound, such as ND, <5 or >90, from a cell of the current row.
+// A result as the lab writes it, at the bench or in history.csv, and how to read one that only
+// gives a bound.
 
 import csv { Csv }
 import unicode
 import ./input { Rows }
 import ./lab { Level }
 
+// ND and <LOQ are `below(0)`, since they have no number.
+pub type Reading = exactly(Level) | below(Level) | above(Level)
+
 data Number { ppm: Level }
 Number is Csv
 
-// Returns the number in a result such as <5, or 0 for one with no number, such as ND or <LOQ.
-// Returns none for any other kind of result.
-pub fn upper(rows: Rows, column: Str, cell: Str) -> Level? {
-  if cell.equals_no_case_ascii("ND") { return 0 }
+// Reads a cell of the current row such as <5, <LOQ or ND. Returns none for any other kind of
+// result.
+pub fn upper_bound(rows: Rows, column: Str, cell: Str) -> Reading? {
+  if cell.equals_no_case_ascii("ND") { return :below(0) }
   after = unicode.trim(try cell.strip_prefix("<"))
-  if is_word(after) { return 0 }
-  one_number(rows, column, after)
+  if is_word(after) { return :below(0) }
+  number = one_number(rows, column, after)
     else fail rows.problem("{column} must have just one number or word after its <")
+  :below(number)
 }
 
-// Returns the number in a result such as >90, or none for any other kind of result.
-pub fn lower(rows: Rows, column: Str, cell: Str) -> Level? {
+// Reads a cell such as >90. Returns none for any other kind of result.
+pub fn lower_bound(rows: Rows, column: Str, cell: Str) -> Reading? {
   after = unicode.trim(try cell.strip_prefix(">"))
-  one_number(rows, column, after)
+  number = one_number(rows, column, after)
     else fail rows.problem("{column} must have just one number after its >")
+  :above(number)
 }
 
 // An accent may be part of its letter, or a mark that follows it. A few letters are invisible, and

@@ -3,8 +3,9 @@
 
 import unicode
 import ./history { Finding, PastResult }
-import ./input { File, Place, key }
+import ./input { File, Place }
 import ./job { Job, Product }
+import ./names { key }
 
 // Fails at the first row that's in doubt. Nobody can be sure whether it's for the job's material,
 // so it can be neither counted nor skipped.

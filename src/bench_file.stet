@@ -3,10 +3,11 @@
 import csv { Csv }
 import ./bench { Portion, Run }
 import ./form
-import ./input { File, Place, Rows, Spelling, key }
+import ./input { File, Place, Rows }
 import ./job { Job }
 import ./lab { KindRule, Level, Mass, Test }
 import ./lab_files { find_analyte, find_test }
+import ./names { Spelling, key }
 import ./reading { Reading, lower_bound, upper_bound }
 
 data MassCell { weighed_mg: Mass }

@@ -1,7 +1,7 @@
 // Finds each material's highest past results, which decide whether it's a likely failure.
 
-import ./input { Spelling, key }
 import ./lab { Level, Limit, Test }
+import ./names { Spelling, key }
 import ./reading { Reading }
 
 // history.csv takes no >.

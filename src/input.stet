@@ -2,6 +2,7 @@
 
 import csv { Csv }
 import unicode
+import ./names { Spelling, key }
 
 // A table's text, and the name that messages call it by.
 pub data File { name: Text, text: Text }
@@ -15,63 +16,6 @@ pub Problem is Shown {
 }
 
 pub fn File.problem(self, message: Str) -> Problem { Problem { file: @name, line: none, message } }
-
-pub type Name = Text where not key(it).is_empty(), "can't be blank"
-
-// A name as it was typed, with its key worked out once.
-pub type Spelling { pub readonly typed: Text, pub readonly key: Text }
-  claim @key == key(@typed)
-
-pub fn Spelling.new(take typed: Text) -> Spelling { Spelling { key: key(typed), typed } }
-
-// Names match whatever their case, however their accents and spaces were typed, and whatever
-// invisible or look-alike characters were pasted in with them.
-pub fn key(name: Str) -> Text {
-  // Every row of a long history has words such as Pb, which need none of Unicode's tables.
-  if name.bytes.all(byte => byte is '!'..='~') { name.lower_ascii() } else { unicode_key(name) }
-}
-
-fn unicode_key(name: Str) -> Text {
-  visible = unicode.split_where(name, unicode.is_default_ignorable).join("")
-  var spelled = unicode.name_key(unicode.words(visible).join(" "))
-  for (other, usual) in same_spellings {
-    if spelled.contains(other) { spelled = spelled.replace(other, usual) }
-  }
-
-  spelled
-}
-
-const same_spellings: [(Str, Str)] = [
-  // A Vietnamese keyboard puts these tones on either vowel, depending on a setting.
-  ("oà", "òa"),
-  ("oá", "óa"),
-  ("oả", "ỏa"),
-  ("oã", "õa"),
-  ("oạ", "ọa"),
-  ("oè", "òe"),
-  ("oé", "óe"),
-  ("oẻ", "ỏe"),
-  ("oẽ", "õe"),
-  ("oẹ", "ọe"),
-  ("uỳ", "ùy"),
-  ("uý", "úy"),
-  ("uỷ", "ủy"),
-  ("uỹ", "ũy"),
-  ("uỵ", "ụy"),
-  // The capitals of these two letters look just like Đ.
-  ("\u{f0}", "đ"),
-  ("\u{256}", "đ"),
-  // A word processor puts in these dashes and quotes.
-  ("\u{2010}", "-"),
-  ("\u{2011}", "-"),
-  ("\u{2013}", "-"),
-  ("\u{2014}", "-"),
-  ("\u{2212}", "-"),
-  ("\u{2018}", "'"),
-  ("\u{2019}", "'"),
-  ("\u{201c}", "\""),
-  ("\u{201d}", "\""),
-]
 
 // Goes through the rows of a File.
 pub type Rows {
@@ -163,9 +107,14 @@ pub fn Rows.optional_cell(self, column: Str) -> Str? {
   if key(cell).is_empty() { none } else { unicode.trim(cell) }
 }
 
-// Reads a number that's only part of a cell as if it were all of it, into T's one field.
+// A separator that no number has in it. The file's own could be a comma, and would cut 1,000 in
+// two.
+const separator_for_numbers: csv.Separator = '|'
+
+// Reads a number that's only part of a cell as if it were all of it, into T's one field. It's read
+// as a table of one cell, so that it gets the same decimal mark and the same refusals.
 pub fn Rows.read_number<T: Csv + Owned>(self, column: Str, number: Str) -> T {
-  var reader = csv.reader(number, '|')
+  var reader = csv.reader(number, separator_for_numbers)
   _ = reader.next() catch e { fail @problem("{e.kind.message()}") }
   reader.decode<T>(@options()) catch e { fail @problem("{column} {e.message}") }
 }

@@ -1,7 +1,7 @@
 // The products that are to be checked, and the materials that they're made of.
 
-import ./input { key }
 import ./lab { Mass }
+import ./names { key }
 
 // One toy of a product, which is a position in the job, yields `per_toy` of the material.
 pub data Source { product: Size, per_toy: Mass }

@@ -2,9 +2,10 @@
 
 import csv { Csv }
 import ./accents
-import ./input { File, Name, Place, Rows, key }
+import ./input { File, Place, Rows }
 import ./job { Job, Material, OnHand, Product, Source, max_on_hand }
 import ./lab { Mass, Test }
+import ./names { Name, key }
 
 // The columns that every job has. It may have toys_on_hand too.
 data JobRow { product: Name, material: Name, kind: Name, mg_per_toy: Mass }

@@ -2,8 +2,9 @@
 
 import csv { Csv }
 import ./history { Finding, PastResult }
-import ./input { File, Name, Place, Spelling, key }
+import ./input { File, Place }
 import ./lab { Analyte, KindRule, Level, Limit, Margin, Mass, Method, Percent, PoolSize, Test }
+import ./names { Name, Spelling, key }
 import ./reading
 
 pub data Files { tests: File, analytes: File, kinds: File, limits: File, history: File }

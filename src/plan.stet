@@ -2,9 +2,9 @@
 
 import ./grouping { is_worth_running, times_in, times_sampled }
 import ./history { PastResult }
-import ./input { key }
 import ./job { Job, Material }
 import ./lab { Level, Mg, Test }
+import ./names { key }
 import ./pool { Member, Sample }
 import ./shortage
 import ./supply

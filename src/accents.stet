@@ -5,38 +5,61 @@ import unicode
 import ./history { Finding, PastResult }
 import ./input { File, Place }
 import ./job { Job, Product }
-import ./names { key }
+import ./names { Spelling, key }
+
+// A list of names, which can be looked up with or without their accents. Each Map has the position
+// of the first name with that key.
+pub type Index {
+  pub readonly names: List<Spelling> = [],
+  by_key: Map<Text, Size> = Map(),
+  by_plain_key: Map<Text, Size> = Map(),
+}
+  claim every name in @names { @by_key.has(name.key) and @by_plain_key.has(plain(name.key)) }
+  claim every name_key, at in @by_key { at < @names.size and @names[at].key == name_key }
+  claim every plain_key, at in @by_plain_key {
+    at < @names.size and plain(@names[at].key) == plain_key
+  }
+
+// A `twin` is the name with all its accents dropped, or the other way around.
+pub type Match = same(Size) | twin(Size) | unknown
+
+pub fn Index.new() -> Index { Index {} }
+
+// Returns the name's position.
+pub fn Index.add(edit self, name: Spelling) -> Size {
+  claim @names == old @names + [name] and result == old @names.size
+
+  position = @names.size
+  @names.push(name)
+  _ = @by_key.get_or_insert(name.key, position)
+  _ = @by_plain_key.get_or_insert(plain(name.key), position)
+  position
+}
+
+// Only looks for a twin if the name itself isn't there.
+pub fn Index.find(self, name: Spelling) -> Match {
+  claim (result is :same(_)) == any listed in @names { listed.key == name.key }
+  claim (result is :unknown) == every listed in @names {
+    listed.key != name.key and plain(listed.key) != name.key and listed.key != plain(name.key)
+  }
+
+  if @by_key.get(name.key) is some(at) { return :same(at) }
+  :twin(@by_plain_key.get(name.key) else @by_key.get(plain(name.key)) else return :unknown)
+}
 
 // Fails at the first row that's in doubt. Nobody can be sure whether it's for the job's material,
 // so it can be neither counted nor skipped.
 pub fn check(file: File, findings: [Finding], job: Job) {
   claim fails == any finding in findings { is_in_doubt(finding.row, job) }
 
-  // Each of these has the name of the first material with that key.
-  var by_key = Map<Text, Text>(), by_plain_key = Map<Text, Text>()
-  for at, material in job.materials {
-    invariant every done in job.materials[..at] {
-      by_key.has(done.key) and by_plain_key.has(plain(done.key))
-    }
-
-    invariant every name, _ in by_key {
-      any each in job.materials { each.key == name }
-    }
-
-    invariant every name, _ in by_plain_key {
-      any each in job.materials { plain(each.key) == name }
-    }
-
-    _ = by_key.get_or_insert(material.key, material.name)
-    _ = by_plain_key.get_or_insert(plain(material.key), material.name)
-  }
+  var materials = Index()
+  for material in job.materials { _ = materials.add(material.name) }
 
   for finding in findings {
     name = finding.row.material
-    if by_key.has(name.key) { continue }
-    listed = by_plain_key.get(name.key) else by_key.get(plain(name.key)) else continue
+    :twin(at) = materials.find(name) else continue
     fail Place { file, line: finding.row.line }.problem(
-      "{name.typed} isn't in the job, but differs from its {listed} only by accents"
+      "{name.typed} isn't in the job, but differs from its {materials.names[at].typed} only by accents"
     )
   }
 }
@@ -44,9 +67,9 @@ pub fn check(file: File, findings: [Finding], job: Job) {
 // Whether the row's material isn't in the job, but is one that is with all its accents dropped, or
 // the other way around.
 pub spec fn is_in_doubt(past: PastResult, job: Job) -> Bool {
-  (every material in job.materials { material.key != past.material.key })
+  (every material in job.materials { material.name.key != past.material.key })
     and any material in job.materials {
-      past.material.key == plain(material.key) or plain(past.material.key) == material.key
+      past.material.key == plain(material.name.key) or plain(past.material.key) == material.name.key
     }
 }
 
@@ -54,7 +77,7 @@ pub spec fn is_in_doubt(past: PastResult, job: Job) -> Bool {
 pub spec fn has_twins(products: [Product]) -> Bool {
   any accented in products {
     any bare in products {
-      key(bare.name) != key(accented.name) and key(bare.name) == plain(key(accented.name))
+      bare.name.key != accented.name.key and bare.name.key == plain(accented.name.key)
     }
   }
 }

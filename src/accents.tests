@@ -30,6 +30,22 @@ test "a name with no accents stays as it is" {
 
 expect plain(key("Grün \u{301} hoà")) == "grun hoa"
 
+// ## Looking a name up
+
+fn found_among_four(name: Str) -> Match {
+  var index = Index()
+  for listed in ["Tím", "Tìm", "Ban", "Tim"] { _ = index.add(Spelling(listed)) }
+  index.find(Spelling(name))
+}
+
+test found_among_four {
+  "TÌM" => :same(1)
+  "tim" => :same(3)
+  "Bán" => :twin(2)
+  "Tĩm" => :twin(3)
+  "Xe"  => :unknown
+}
+
 // ## Names to draw from
 
 // Each row has a name, another way to type it, and the name with no accents.

@@ -34,7 +34,7 @@ pub fn read(file: File, tests: [Test], job: Job) -> List<List<Run>> {
   }
 
   var positions = Map<Text, Size>()
-  for at, material in job.materials { positions[material.key] = at }
+  for at, material in job.materials { positions[material.name.key] = at }
 
   var samples = List.filled(tests.size, Map<Text, Listed>()), rows = input.rows<form.Row>(file)
   while rows.next() {
@@ -90,10 +90,10 @@ fn Listed.add_portion(edit self, row: Place, test: Test, job: Job, portion: Port
   claim is_allowed(test, job, @portions)
 
   material = job.materials[portion.material]
-  rule = test.kinds.get(material.kind_key)
-    else fail row.problem("{test.name} isn't required of {material.name}")
+  rule = test.kinds.get(material.kind.key)
+    else fail row.problem("{test.name} isn't required of {material.name.typed}")
   if @portions.any(other => other.material == portion.material) {
-    fail row.problem("{material.name} is listed twice in sample {@name}")
+    fail row.problem("{material.name.typed} is listed twice in sample {@name}")
   }
 
   if @portions.size == test.method.max_pool {
@@ -102,8 +102,10 @@ fn Listed.add_portion(edit self, row: Place, test: Test, job: Job, portion: Port
 
   if @portions.first() is some(first) {
     other = job.materials[first.material]
-    if rule.group is none or rule.group != test.kinds.get(other.kind_key)?.group {
-      fail row.problem("{material.name} can't be pooled with {other.name} for {test.name}")
+    if rule.group is none or rule.group != test.kinds.get(other.kind.key)?.group {
+      fail row.problem(
+        "{material.name.typed} can't be pooled with {other.name.typed} for {test.name}"
+      )
     }
   }
 
@@ -161,5 +163,5 @@ pub spec fn is_heavy_pool(test: Test, portions: [Portion]) -> Bool {
 }
 
 pub spec fn rule_for(test: Test, job: Job, portion: Portion) -> KindRule? {
-  test.kinds.get((try job.materials.get(portion.material)).kind_key)
+  test.kinds.get((try job.materials.get(portion.material)).kind.key)
 }

@@ -9,7 +9,7 @@ const header = "test,sample,material,weighed_mg,analyte,reading_ppm\n"
 fn read_text(text: Str) -> List<List<Run>> {
   var job = job_of(1, List.filled(8, [(0, 50)]))
   for (at, kind) in [(4, "ink"), (5, "pvc"), (6, "steel"), (7, "steel")] {
-    job.materials[at].kind_key = kind
+    job.materials[at].kind = Spelling(kind)
   }
 
   coating = KindRule { group: "coatings", limits: [90] }

@@ -3,6 +3,7 @@
 import ./bench { Portion, Run }
 import ./job { Job, Material, OnHand, Product, Source }
 import ./lab { Analyte, KindRule, Level, Limit, Mass, Method, PoolGroup, Test }
+import ./names { Spelling }
 import ./pool { Member }
 import ./reading { Reading }
 
@@ -46,12 +47,10 @@ pub fn paints(count: Size) -> List<Member> { List.filled_by(count, material => p
 // A job of paints named m0, m1 and so on, with these sources among the products p0, p1 and so on.
 pub fn job_of(product_count: Size, sources: [List<(Size, Mass)>]) -> Job {
   Job {
-    products: List.filled_by(product_count, at => Product { name: "p{at}" }),
+    products: List.filled_by(product_count, at => Product { name: Spelling("p{at}") }),
     materials: List.filled_by(sources.size, at => Material {
-      name: "m{at}",
-      key: "m{at}",
-      kind: "paint",
-      kind_key: "paint",
+      name: Spelling("m{at}"),
+      kind: Spelling("paint"),
       sources: sources[at].map(((product, per_toy)) => Source { product, per_toy }),
     }),
   }

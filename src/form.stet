@@ -31,7 +31,7 @@ pub fn text(tests: [Test], job: Job, plan: Plan, separator: csv.Separator) -> Te
     for at, sample in report.in_sheet_order(plan.samples[test_at]) {
       number = "{at + 1}"
       for member in sample.members {
-        material = on_one_line(job.materials[member.material].name)
+        material = on_one_line(job.materials[member.material].name.typed)
         table.write_row([test_name, number, material, "", "", ""])
       }
 

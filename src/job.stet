@@ -1,7 +1,7 @@
 // The products that are to be checked, and the materials that they're made of.
 
 import ./lab { Mass }
-import ./names { key }
+import ./names { Spelling }
 
 // One toy of a product, which is a position in the job, yields `per_toy` of the material.
 pub data Source { product: Size, per_toy: Mass }
@@ -10,22 +10,17 @@ pub data Source { product: Size, per_toy: Mass }
 pub type Sources = List<Source>
   where it.size > 0 and every at in 1..it.size { it[at - 1].product < it[at].product }
 
-// `key` and `kind_key` are the names as the lab's tables look them up.
-pub data Material { name: Text, key: Text, kind: Text, kind_key: Text, sources: Sources }
+pub data Material { name: Spelling, kind: Spelling, sources: Sources }
 
 pub fn Material.is_in(self, product: Size) -> Bool {
   @sources.any(source => source.product == product)
-}
-
-pub spec fn has_keys(material: Material) -> Bool {
-  material.key == key(material.name) and material.kind_key == key(material.kind)
 }
 
 pub const max_on_hand = 1_000_000
 pub type OnHand = Int where 0 <= it <= max_on_hand
 
 // `on_hand` is how many of its toys the lab holds. With none, there's no limit.
-pub data Product { name: Text, on_hand: OnHand? = none }
+pub data Product { name: Spelling, on_hand: OnHand? = none }
 
 pub data Job { products: List<Product>, materials: List<Material> }
 

@@ -16,15 +16,15 @@ fn refusal(text: Str) -> Text {
 
 test "a material that products share is one material with several sources" {
   job = read_text("{header}Car,Tyre,PVC,900\nDuck,Red,paint,2.5\nCar,Red,paint,40\n")
-  expect job.products == [Product { name: "Car" }, Product { name: "Duck" }]
-  expect job.materials.map(material => material.name) == ["Tyre", "Red"]
+  expect job.products == [Product { name: Spelling("Car") }, Product { name: Spelling("Duck") }]
+  expect job.materials.map(material => material.name.typed) == ["Tyre", "Red"]
   expect job.materials[1].sources
     == [Source { product: 0, per_toy: 40 }, Source { product: 1, per_toy: 2.5 }]
 }
 
 test "names match whatever their case, spaces at the ends or way of typing accents" {
   job = read_text("{header}Xe,Sơn đỏ,paint,1\nVịt, SO\u{31b}N ĐO\u{309} ,Paint,2\n")
-  expect job.materials.size == 1 and job.materials[0].name == "Sơn đỏ"
+  expect job.materials.size == 1 and job.materials[0].name.typed == "Sơn đỏ"
 }
 
 test "names that look different are different materials" {

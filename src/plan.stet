@@ -95,7 +95,7 @@ pub spec fn needs_every_toy(job: Job, plan: Plan) -> Bool {
 // Each material is in one sample if its kind requires the test, and otherwise in none.
 pub spec fn covers(test: Test, job: Job, samples: [Sample]) -> Bool {
   every at, material in job.materials {
-    times_sampled(samples, at) == if test.kinds.has(material.kind_key) { 1 } else { 0 }
+    times_sampled(samples, at) == if test.kinds.has(material.kind.key) { 1 } else { 0 }
   }
 }
 
@@ -108,7 +108,7 @@ pub spec fn is_safe(test: Test, job: Job, samples: [Sample]) -> Bool {
 
 pub spec fn is_true_to(test: Test, job: Job, member: Member) -> Bool {
   material = job.materials.get(member.material) else return false
-  test.kinds.get(material.kind_key) == member.rule and match test.history.get(material.key) {
+  test.kinds.get(material.kind.key) == member.rule and match test.history.get(material.name.key) {
     some(past) => member.past == past
     none => member.past.all(level => level == 0)
   }
@@ -138,10 +138,10 @@ pub spec fn has_low_results(
   test: Test,
   material: Material,
 ) -> Bool {
-  rule = test.kinds.get(key(material.kind)) else return false
+  rule = test.kinds.get(material.kind.key) else return false
   rule.limits.size == test.analytes.size and every past in results {
     every at, limit in rule.limits {
-      if past.material.key == key(material.name) and history.measures(past, test, at) {
+      if past.material.key == material.name.key and history.measures(past, test, at) {
         history.number_in(past).units * 100 < limit.units * test.method.alone_percent
           or history.counts_as(past, 0, tests)
       }
@@ -177,18 +177,22 @@ fn samples_for(test: Test, job: Job) -> List<Sample> {
 fn members_for(test: Test, job: Job) -> List<Member> {
   claim every member in result { is_true_to(test, job, member) }
   claim every at, material in job.materials {
-    times_in(result, at) == if test.kinds.has(material.kind_key) { 1 } else { 0 }
+    times_in(result, at) == if test.kinds.has(material.kind.key) { 1 } else { 0 }
   }
 
   clean = List.filled(test.analytes.size, Level(0))
   var members = List<Member>()
   for at, material in job.materials {
     invariant every other, each in job.materials {
-      times_in(members, other) == if other < at and test.kinds.has(each.kind_key) { 1 } else { 0 }
+      times_in(members, other) == if other < at and test.kinds.has(each.kind.key) { 1 } else { 0 }
     }
 
-    rule = test.kinds.get(material.kind_key) else continue
-    members.push(Member { material: at, rule, past: test.history.get(material.key) else clean })
+    rule = test.kinds.get(material.kind.key) else continue
+    members.push(Member {
+      material: at,
+      rule,
+      past: test.history.get(material.name.key) else clean,
+    })
   }
 
   members

@@ -1,5 +1,6 @@
 import ./fixtures { job_of, lead_test }
 import ./lab { KindRule }
+import ./names { Spelling }
 
 fn required_of(kinds: [Str]) -> Test {
   var lead = lead_test()
@@ -22,7 +23,7 @@ test "a material's need adds up its portions and reserves over every test" {
 
 test "a test takes only the kinds that require it" {
   var job = job_of(1, [[(0, 50)], [(0, 50)], [(0, 50)]])
-  job.materials[1].kind_key = "pvc"
+  job.materials[1].kind = Spelling("pvc")
   plan = make([required_of(["paint", "pvc"]), required_of(["pvc"]), required_of(["wood"])], job)
   expect plan.samples.map(samples => materials_in(samples)) == [[[0, 2], [1]], [[1]], []]
   expect plan.teardown.taken == [[150], [200], [150]]

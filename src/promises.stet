@@ -21,7 +21,7 @@ pub proof fn a_pass_is_shown(
   require material < job.materials.size and test < tests.size and lab.is_complete(tests[test])
   require verdicts.outcomes[material][test]?.verdict == :passed
 
-  claim tests[test].kinds.get(job.materials[material].kind_key) is some(rule)
+  claim tests[test].kinds.get(job.materials[material].kind.key) is some(rule)
     and every at in 0..tests[test].analytes.size {
       any run in runs[test] {
         shows_within(tests[test], run, material, at, rule.limits[at])
@@ -42,7 +42,7 @@ pub proof fn a_product_needs_every_pass(
 
   claim every material_at, material in job.materials {
     every test_at, test in tests {
-      if is_part_of(material, product) and test.kinds.has(material.kind_key) {
+      if is_part_of(material, product) and test.kinds.has(material.kind.key) {
         verdicts.outcomes[material_at][test_at]?.verdict == :passed
       }
     }
@@ -117,11 +117,11 @@ proof fn a_planned_material_passes(
   require plan.covers(test, job, samples) and plan.is_safe(test, job, samples)
   require are_as_planned(runs, samples) and material < job.materials.size
 
-  claim if test.kinds.get(job.materials[material].kind_key) is some(rule) {
+  claim if test.kinds.get(job.materials[material].kind.key) is some(rule) {
     verdict.verdict_for(test, runs, material, rule.limits) == :passed
   }
 
-  rule = test.kinds.get(job.materials[material].kind_key) else return
+  rule = test.kinds.get(job.materials[material].kind.key) else return
   prove any sample in samples {
     any member in sample.members { member.material == material }
   }

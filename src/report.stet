@@ -46,7 +46,12 @@ fn toys_sheet(job: Job, teardown: Teardown) -> Text {
     for source_at, source in material.sources {
       if amounts[source_at] == 0 { continue }
       note: Text = if is_split { "part of {amounts.sum()} mg" } else { "" }
-      rows[source.product].push([material.name, "{source.per_toy}", "{amounts[source_at]}", note])
+      rows[source.product].push([
+        material.name.typed,
+        "{source.per_toy}",
+        "{amounts[source_at]}",
+        note,
+      ])
     }
   }
 
@@ -58,7 +63,7 @@ fn toys_sheet(job: Job, teardown: Teardown) -> Text {
 }
 
 fn product_block(product: Product, toys: Int, rows: [List<Text>]) -> Text {
-  name = printable(product.name)
+  name = printable(product.name.typed)
   if toys == 0 {
     return "{name}: no toys, since its materials come from other products\n"
   }
@@ -88,8 +93,8 @@ fn sample_block(test: Test, job: Job, number: Int, sample: Sample) -> Text {
   for member in sample.members {
     material = job.materials[member.material]
     portions.push([
-      material.name,
-      material.kind,
+      material.name.typed,
+      material.kind.typed,
       "{sample.portion}",
       "{sample.reserve}",
       blank,
@@ -112,7 +117,7 @@ fn sample_block(test: Test, job: Job, number: Int, sample: Sample) -> Text {
 // A material that this test has no results for is pointed out, in case its name was misspelled.
 fn remark(test: Test, job: Job, member: Member) -> Text {
   if pool.is_likely_failure(test.method, member) { return "likely failure" }
-  if test.tested.has(job.materials[member.material].key) { "" } else { "no past results" }
+  if test.tested.has(job.materials[member.material].name.key) { "" } else { "no past results" }
 }
 
 // Thousands aren't marked, since a Vietnamese reader takes 1,740 for less than two.

@@ -1,5 +1,6 @@
 import ./fixtures { job_of, lead_test }
 import ./lab { KindRule }
+import ./names { Spelling }
 
 fn report_of(job: Job) -> Text {
   var lead = lead_test()
@@ -61,8 +62,8 @@ test "a whole report" {
 test "a name can't add a line or an escape code to the sheets" {
   var job = job_of(1, [[(0, 50)]])
   plain = report_of(job)
-  job.products[0].name = "Car\n\u{1b}[2J"
-  job.materials[0].name = "Red\n\u{1b}[2J"
+  job.products[0].name = Spelling("Car\n\u{1b}[2J")
+  job.materials[0].name = Spelling("Red\n\u{1b}[2J")
   expect report_of(job).lines().size == plain.lines().size and not report_of(job).has('\u{1b}')
 }
 

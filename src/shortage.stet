@@ -21,7 +21,7 @@ pub fn check(job: Job, needs: [Mg]) {
   for at, material in job.materials {
     need = needs[at]
     held = held_up_to(need, job, material.sources)
-    if held < need { fail Shortage { material: material.name, need, held } }
+    if held < need { fail Shortage { material: material.name.typed, need, held } }
   }
 }
 

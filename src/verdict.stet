@@ -42,7 +42,7 @@ fn outcomes_of(tests: [Test], job: Job, runs: [List<Run>], material: Size) -> Li
 
   var outcomes = List<Outcome?>()
   for at, test in tests {
-    rule = test.kinds.get(job.materials[material].kind_key)
+    rule = test.kinds.get(job.materials[material].kind.key)
     outcomes.push(rule.map(each => outcome_of(test, runs[at], material, each.limits)))
   }
 
@@ -119,7 +119,7 @@ pub spec fn are_right(
   material: Size,
   outcomes: [Outcome?],
 ) -> Bool {
-  kind = job.materials.get(material)?.kind_key else return false
+  kind = job.materials.get(material)?.kind.key else return false
   outcomes.size == tests.size and runs.size == tests.size and every at, test in tests {
     match test.kinds.get(kind) {
       some(rule) => outcomes[at] is some(outcome)

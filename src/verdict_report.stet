@@ -23,11 +23,17 @@ fn product_block(tests: [Test], job: Job, verdicts: Verdicts, product: Size) -> 
     for test_at, test in tests {
       outcome = verdicts.outcomes[material_at][test_at] else continue
       samples = outcome.runs.map(run => run.name).join(", ")
-      rows.push([material.name, test.name, outcome.verdict.word, samples, analytes(test, outcome)])
+      rows.push([
+        material.name.typed,
+        test.name,
+        outcome.verdict.word,
+        samples,
+        analytes(test, outcome),
+      ])
     }
   }
 
-  "{printable(job.products[product].name)}: {verdicts.products[product].word}\n"
+  "{printable(job.products[product].name.typed)}: {verdicts.products[product].word}\n"
     + indented_table(rows, [])
 }
 
@@ -38,7 +44,13 @@ fn retests(tests: [Test], job: Job, verdicts: Verdicts) -> Text {
       outcome = verdicts.outcomes[material_at][test_at] else continue
       if outcome.verdict != :retest { continue }
       source = if outcome.has_reserve() { "reserve" } else { "collect more" }
-      rows.push([test.name, material.name, analytes(test, outcome), "{test.method.sample}", source])
+      rows.push([
+        test.name,
+        material.name.typed,
+        analytes(test, outcome),
+        "{test.method.sample}",
+        source,
+      ])
     }
   }
 

@@ -91,20 +91,20 @@ fn Listed.add_portion(edit self, row: Place, test: Test, job: Job, portion: Port
 
   material = job.materials[portion.material]
   rule = test.kinds.get(material.kind.key)
-    else fail row.problem("{test.name} isn't required of {material.name.typed}")
+    else fail row.problem("{test.name.typed} isn't required of {material.name.typed}")
   if @portions.any(other => other.material == portion.material) {
     fail row.problem("{material.name.typed} is listed twice in sample {@name}")
   }
 
   if @portions.size == test.method.max_pool {
-    fail row.problem("sample {@name} has more members than the max_pool of {test.name}")
+    fail row.problem("sample {@name} has more members than the max_pool of {test.name.typed}")
   }
 
   if @portions.first() is some(first) {
     other = job.materials[first.material]
     if rule.group is none or rule.group != test.kinds.get(other.kind.key)?.group {
       fail row.problem(
-        "{material.name.typed} can't be pooled with {other.name.typed} for {test.name}"
+        "{material.name.typed} can't be pooled with {other.name.typed} for {test.name.typed}"
       )
     }
   }
@@ -113,7 +113,7 @@ fn Listed.add_portion(edit self, row: Place, test: Test, job: Job, portion: Port
   total = @portions.sum(each => each.mass?.units else 0) + (portion.mass?.units else 0)
   if not @portions.is_empty() and total * 2 > test.method.sample.units * 3 {
     fail row.problem(
-      "the masses in sample {@name} of {test.name} add up to more than 1.5 times its sample_mg"
+      "the masses in sample {@name} of {test.name.typed} add up to more than 1.5 times its sample_mg"
     )
   }
 
@@ -122,7 +122,7 @@ fn Listed.add_portion(edit self, row: Place, test: Test, job: Job, portion: Port
 
 fn Listed.add_analyte(edit self, row: Place, test: Test, analyte: Size, reading: Reading?) {
   if @analytes.has(analyte) {
-    fail row.problem("{test.analytes[analyte].name} is listed twice in sample {@name}")
+    fail row.problem("{test.analytes[analyte].name.typed} is listed twice in sample {@name}")
   }
 
   @analytes.add(analyte)

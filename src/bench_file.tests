@@ -20,7 +20,12 @@ fn read_text(text: Str) -> List<List<Run>> {
     ("pvc", KindRule { group: "plastics", limits: [90] }),
     ("steel", KindRule { group: none, limits: [90] }),
   ])
-  var azo = Test { ..lead_test(), name: "Azo", analytes: [Analyte { name: "Amine", detection: 5 }] }
+  var azo = Test {
+    ..lead_test(),
+    name: Spelling("Azo"),
+    analytes: [Analyte { name: Spelling("Amine"), detection: 5 }],
+  }
+
   azo.kinds["paint"] = coating
   read(File { name: "bench.csv", text }, [lead, azo], job)
 }

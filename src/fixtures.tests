@@ -17,9 +17,9 @@ pub const method = Method {
 
 pub fn lead_test(detection: Limit = 5, take how: Method = method) -> Test {
   Test {
-    name: "Lead",
+    name: Spelling("Lead"),
     method: how,
-    analytes: [Analyte { name: "Pb", detection }],
+    analytes: [Analyte { name: Spelling("Pb"), detection }],
     kinds: Map(),
     history: Map(),
   }
@@ -27,8 +27,8 @@ pub fn lead_test(detection: Limit = 5, take how: Method = method) -> Test {
 
 // It measures Pb and Cd in paint, whose limits are 90 and 75.
 pub fn metals_test() -> Test {
-  analytes = ["Pb", "Cd"].map(name => Analyte { name, detection: 5 })
-  var test = Test { ..lead_test(), name: "Metals", analytes }
+  analytes = ["Pb", "Cd"].map(name => Analyte { name: Spelling(name), detection: 5 })
+  var test = Test { ..lead_test(), name: Spelling("Metals"), analytes }
   test.kinds["paint"] = KindRule { group: "coatings", limits: [90, 75] }
   test
 }

@@ -27,7 +27,7 @@ pub fn text(tests: [Test], job: Job, plan: Plan, separator: csv.Separator) -> Te
   var table = csv.Writer.for_programs(separator, line_ending: :lf)
   table.write_header<Row>()
   for test_at, test in tests {
-    test_name = on_one_line(test.name)
+    test_name = on_one_line(test.name.typed)
     for at, sample in report.in_sheet_order(plan.samples[test_at]) {
       number = "{at + 1}"
       for member in sample.members {
@@ -36,7 +36,7 @@ pub fn text(tests: [Test], job: Job, plan: Plan, separator: csv.Separator) -> Te
       }
 
       for analyte in test.analytes {
-        table.write_row([test_name, number, "", "", on_one_line(analyte.name), ""])
+        table.write_row([test_name, number, "", "", on_one_line(analyte.name.typed), ""])
       }
     }
   }

@@ -1,5 +1,6 @@
 import ./fixtures { lead_test, paint, paints }
 import ./lab { Analyte, KindRule, Level, Ppm }
+import ./names { Spelling }
 
 fn grouped(test: Test, members: [Member]) -> List<List<Size>> {
   group(test, members).map(sample => sample.members.map(member => member.material))
@@ -25,7 +26,7 @@ test "materials whose past results would add up to a retest are spread out" {
 // Groups paints with these past results, in a test whose three analytes each have a limit of 90.
 // A pool is retested once its members' results for one analyte add up to more than 72.
 fn grouped_by_past(pasts: [List<Level>]) -> List<List<Size>> {
-  analytes = ["Pb", "Cd", "Hg"].map(name => Analyte { name, detection: 5 })
+  analytes = ["Pb", "Cd", "Hg"].map(name => Analyte { name: Spelling(name), detection: 5 })
   rule = KindRule { group: "coatings", limits: [90, 90, 90] }
   members = List.filled_by(pasts.size, material => Member { material, rule, past: pasts[material] })
   grouped(Test { ..lead_test(), analytes }, members)

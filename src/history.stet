@@ -38,7 +38,7 @@ pub fn highest(findings: [Finding], test: Test) -> History {
   claim every _, levels in result { levels.size == test.analytes.size }
   claim misses_none(result, findings, test) and adds_none(result, findings, test)
 
-  analyte_keys = test.analytes.map(analyte => key(analyte.name))
+  analyte_keys = test.analytes.map(analyte => analyte.name.key)
   var history: History = Map()
   for at, finding in findings {
     invariant misses_none(history, findings[..at], test)
@@ -69,12 +69,11 @@ fn raise(edit levels: List<Level>, analyte_keys: [Text], wanted: Text, found: Le
 pub fn tested_by(findings: [Finding], test: Test) -> Set<Text> {
   claim are_tested_by(result, findings, test)
 
-  test_key = key(test.name)
   var materials = Set<Text>()
   for at, finding in findings {
     invariant are_tested_by(materials, findings[..at], test)
 
-    if finding.row.test.key == test_key { materials.add(finding.row.material.key) }
+    if finding.row.test.key == test.name.key { materials.add(finding.row.material.key) }
   }
 
   materials
@@ -146,9 +145,9 @@ pub spec fn number_in(row: PastResult) -> Level {
   }
 }
 
-pub spec fn is_from(past: PastResult, test: Test) -> Bool { past.test.key == key(test.name) }
+pub spec fn is_from(past: PastResult, test: Test) -> Bool { past.test.key == test.name.key }
 
 // Whether the result is for the test's analyte at this position, whichever test it's from.
 pub spec fn measures(past: PastResult, test: Test, analyte: Int) -> Bool {
-  0 <= analyte < test.analytes.size and past.analyte.key == key(test.analytes[analyte].name)
+  0 <= analyte < test.analytes.size and past.analyte.key == test.analytes[analyte].name.key
 }

@@ -1,6 +1,7 @@
 // What the lab knows about each test: its method, its limits and its past results.
 
 import unicode
+import ./names { Spelling }
 
 // The balance reads to 0.1 mg.
 pub type Mg = Decimal(1)
@@ -28,7 +29,7 @@ pub data Method {
 
 // A substance that a test measures. `detection` is the least that the instrument reliably reads in
 // a full sample.
-pub data Analyte { name: Text, detection: Limit }
+pub data Analyte { name: Spelling, detection: Limit }
 
 // The key of a group's name. It's never one of the ways in which a lab says that there is no group.
 pub type PoolGroup = Text where is_group_name(it)
@@ -48,7 +49,7 @@ pub data KindRule { group: PoolGroup?, limits: List<Limit> }
 // result for each analyte, from whichever test, unless all are 0. `tested` has the materials with a
 // result from this test.
 pub data Test {
-  name: Text,
+  name: Spelling,
   method: Method,
   analytes: List<Analyte>,
   kinds: Map<Text, KindRule>,

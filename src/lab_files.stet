@@ -57,7 +57,7 @@ fn read_tests(file: File) -> List<Test> {
   var tests = List<Test>(), rows = input.rows<TestRow>(file)
   while rows.next() {
     row = rows.read<TestRow>()
-    if tests.any(test => key(test.name) == key(row.test)) {
+    if tests.any(test => test.name.key == key(row.test)) {
       fail rows.problem("{row.test} is listed twice")
     }
 
@@ -69,7 +69,13 @@ fn read_tests(file: File) -> List<Test> {
       alone_percent: row.alone_percent,
     }
 
-    tests.push(Test { name: row.test, method, analytes: [], kinds: Map(), history: Map() })
+    tests.push(Test {
+      name: Spelling(row.test),
+      method,
+      analytes: [],
+      kinds: Map(),
+      history: Map(),
+    })
   }
 
   if tests.is_empty() { fail file.problem("there are no tests") }
@@ -86,15 +92,15 @@ fn read_analytes(file: File, edit tests: List<Test>) {
   while rows.next() {
     row = rows.read<AnalyteRow>()
     edit test = tests[find_test(rows.place(), tests, Spelling(row.test))]
-    if test.analytes.any(analyte => key(analyte.name) == key(row.analyte)) {
-      fail rows.problem("{row.analyte} is listed twice for {test.name}")
+    if test.analytes.any(analyte => analyte.name.key == key(row.analyte)) {
+      fail rows.problem("{row.analyte} is listed twice for {test.name.typed}")
     }
 
-    test.analytes.push(Analyte { name: row.analyte, detection: row.detection_ppm })
+    test.analytes.push(Analyte { name: Spelling(row.analyte), detection: row.detection_ppm })
   }
 
   for test in tests {
-    if test.analytes.is_empty() { fail file.problem("{test.name} has no analytes") }
+    if test.analytes.is_empty() { fail file.problem("{test.name.typed} has no analytes") }
   }
 }
 
@@ -110,7 +116,7 @@ fn read_kinds(file: File, edit tests: List<Test>) {
     row = rows.read<KindRow>()
     edit test = tests[find_test(rows.place(), tests, Spelling(row.test))]
     if test.kinds.has(key(row.kind)) {
-      fail rows.problem("{row.kind} is listed twice for {test.name}")
+      fail rows.problem("{row.kind} is listed twice for {test.name.typed}")
     }
 
     test.kinds[key(row.kind)] = KindRule {
@@ -120,7 +126,9 @@ fn read_kinds(file: File, edit tests: List<Test>) {
   }
 
   for test in tests {
-    if test.kinds.is_empty() { fail file.problem("{test.name} isn't required of any kind") }
+    if test.kinds.is_empty() {
+      fail file.problem("{test.name.typed} isn't required of any kind")
+    }
   }
 }
 
@@ -141,16 +149,18 @@ fn read_limits(file: File, edit tests: List<Test>) {
     test = tests[test_at]
     analyte_at = find_analyte(rows.place(), test, Spelling(row.analyte))
     if not test.kinds.has(key(row.kind)) {
-      fail rows.problem("kinds.csv doesn't require {test.name} of the kind {row.kind}")
+      fail rows.problem("kinds.csv doesn't require {test.name.typed} of the kind {row.kind}")
     }
 
     if row.limit_ppm < test.analytes[analyte_at].detection {
-      fail rows.problem("the limit is below the least {row.analyte} that {test.name} can detect")
+      fail rows.problem(
+        "the limit is below the least {row.analyte} that {test.name.typed} can detect"
+      )
     }
 
     place = (test_at, analyte_at, key(row.kind))
     if limits.has(place) {
-      fail rows.problem("{row.kind} has two {row.analyte} limits for {test.name}")
+      fail rows.problem("{row.kind} has two {row.analyte} limits for {test.name.typed}")
     }
 
     limits[place] = row.limit_ppm
@@ -170,7 +180,7 @@ fn read_limits(file: File, edit tests: List<Test>) {
         invariant lab.are_detectable(of_kind, test.analytes[..analyte_at])
 
         limit = limits.get((test_at, analyte_at, kind))
-          else fail file.problem("{kind} has no {analyte.name} limit for {test.name}")
+          else fail file.problem("{kind} has no {analyte.name.typed} limit for {test.name.typed}")
         of_kind.push(limit)
       }
 
@@ -245,11 +255,11 @@ pub fn past_results(file: File) -> List<PastResult> {
 }
 
 pub fn find_test(row: Place, tests: [Test], name: Spelling) -> Size {
-  tests.find_where(test => key(test.name) == name.key)
+  tests.find_where(test => test.name.key == name.key)
     else fail row.problem("tests.csv has no test {name.typed}")
 }
 
 pub fn find_analyte(row: Place, test: Test, name: Spelling) -> Size {
-  test.analytes.find_where(analyte => key(analyte.name) == name.key)
-    else fail row.problem("analytes.csv has no analyte {name.typed} for {test.name}")
+  test.analytes.find_where(analyte => analyte.name.key == name.key)
+    else fail row.problem("analytes.csv has no analyte {name.typed} for {test.name.typed}")
 }

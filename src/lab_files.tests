@@ -16,7 +16,7 @@ fn refusal(tables: Tables) -> Text {
 test "the tables make one test, with its limits in the order of its analytes" {
   expect read(valid.lab()).tests == [
     Test {
-      name: "Metals",
+      name: Spelling("Metals"),
       method: Method {
         sample: 100,
         min_portion: 10,
@@ -24,7 +24,10 @@ test "the tables make one test, with its limits in the order of its analytes" {
         margin_percent: 20,
         alone_percent: 50,
       },
-      analytes: [Analyte { name: "Pb", detection: 5 }, Analyte { name: "Cd", detection: 2.5 }],
+      analytes: [
+        Analyte { name: Spelling("Pb"), detection: 5 },
+        Analyte { name: Spelling("Cd"), detection: 2.5 },
+      ],
       kinds: Map.of_pairs([("paint", KindRule { group: "coatings", limits: [90, 75] })]),
       history: Map(),
     },

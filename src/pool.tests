@@ -1,5 +1,6 @@
 import ./fixtures { lead_test, method, paint, paints }
 import ./lab { Analyte }
+import ./names { Spelling }
 
 test "a pool has equal portions, a reserve, and a threshold below the diluted limit" {
   expect pooled(lead_test(), paints(3))
@@ -39,7 +40,10 @@ test "any one analyte can rule a pool out" {
 
   metals = Test {
     ..lead_test(),
-    analytes: [Analyte { name: "Pb", detection: 5 }, Analyte { name: "Cd", detection: 10 }],
+    analytes: [
+      Analyte { name: Spelling("Pb"), detection: 5 },
+      Analyte { name: Spelling("Cd"), detection: 10 },
+    ],
   }
 
   expect pooled(metals, [member, member])?.thresholds == [36, 10]

@@ -21,7 +21,7 @@ pub fn text(tests: [Test], job: Job, plan: Plan) -> Text {
 
 fn summary(tests: [Test], job: Job, plan: Plan) -> Text {
   var rows: List<List<Text>> = [["Test", "Materials", "Samples", "Saved"]]
-  for at, test in tests { rows.push(savings(test.name, plan.samples[at])) }
+  for at, test in tests { rows.push(savings(test.name.typed, plan.samples[at])) }
   rows.push(savings("All tests", plan.samples.flat_map(samples => samples)))
 
   materials = counted(job.materials.size, "material")
@@ -82,7 +82,7 @@ pub fn in_sheet_order(samples: [Sample]) -> List<Sample> {
 fn weighing_sheet(test: Test, job: Job, samples: [Sample]) -> Text {
   ordered = in_sheet_order(samples)
   blocks = List.filled_by(samples.size, at => sample_block(test, job, at + 1, ordered[at]))
-  heading("Weighing sheet: {test.name}") + blocks.join("\n")
+  heading("Weighing sheet: {test.name.typed}") + blocks.join("\n")
 }
 
 // Room to write by hand.
@@ -105,11 +105,15 @@ fn sample_block(test: Test, job: Job, number: Int, sample: Sample) -> Text {
   threshold_title: Text = if sample.is_pool() { "Retest each above ppm" } else { "Fails above ppm" }
   var readings: List<List<Text>> = [["Analyte", threshold_title, "Reading ppm"]]
   for at, analyte in test.analytes {
-    readings.push([analyte.name, sample.thresholds[at].text().without_trailing_zeros(), blank])
+    readings.push([
+      analyte.name.typed,
+      sample.thresholds[at].text().without_trailing_zeros(),
+      blank,
+    ])
   }
 
   size: Text = if sample.is_pool() { "pool of {sample.members.size}" } else { "alone" }
-  "{printable(test.name)} #{number}: {size}, {sample.portion * sample.members.size} mg\n"
+  "{printable(test.name.typed)} #{number}: {size}, {sample.portion * sample.members.size} mg\n"
     + indented_table(portions, [:left, :left, :right, :right])
     + indented_table(readings, [:left, :right])
 }

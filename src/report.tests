@@ -8,7 +8,7 @@ fn report_of(job: Job) -> Text {
   lead.history["m0"] = [70]
   lead.history["m1"] = [0]
   lead.tested = Set.of(["m0", "m1"])
-  tests = [lead, Test { ..lead_test(), name: "Azo" }]
+  tests = [lead, Test { ..lead_test(), name: Spelling("Azo") }]
   text(tests, job, plan.make(tests, job))
 }
 

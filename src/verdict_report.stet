@@ -25,7 +25,7 @@ fn product_block(tests: [Test], job: Job, verdicts: Verdicts, product: Size) -> 
       samples = outcome.runs.map(run => run.name).join(", ")
       rows.push([
         material.name.typed,
-        test.name,
+        test.name.typed,
         outcome.verdict.word,
         samples,
         analytes(test, outcome),
@@ -45,7 +45,7 @@ fn retests(tests: [Test], job: Job, verdicts: Verdicts) -> Text {
       if outcome.verdict != :retest { continue }
       source = if outcome.has_reserve() { "reserve" } else { "collect more" }
       rows.push([
-        test.name,
+        test.name.typed,
         material.name.typed,
         analytes(test, outcome),
         "{test.method.sample}",
@@ -60,5 +60,5 @@ fn retests(tests: [Test], job: Job, verdicts: Verdicts) -> Text {
 }
 
 fn analytes(test: Test, outcome: Outcome) -> Text {
-  outcome.analytes.map(at => test.analytes[at].name).join(", ")
+  outcome.analytes.map(at => test.analytes[at].name.typed).join(", ")
 }

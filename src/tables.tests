@@ -2,7 +2,7 @@
 
 import ./input { File }
 import ./lab_files
-import ./main { Output }
+import ./output { Output }
 
 pub table Table | file_name: Str | header: Str {
   tests         | "tests.csv"    | "test,sample_mg,min_portion_mg,max_pool,margin_percent,alone_percent"
@@ -153,7 +153,7 @@ pub fn Tables.printed(self, asked: Asked) -> Text {
     :verdicts => :verdicts(@file(:results))
   }
 
-  main.sheets_for(@lab(), @file(:job), output)
+  output.text(@lab(), @file(:job))
 }
 
 // What's printed, or "refused: " and the message.

@@ -3,8 +3,8 @@
 import csv { Csv }
 import ./job { Job }
 import ./lab { Test }
-import ./plan { Plan }
-import ./report { on_one_line }
+import ./layout { on_one_line }
+import ./plan { Plan, in_sheet_order }
 
 // A row is for one member of a sample or for one analyte. The two cells for the other are blank.
 pub data Row {
@@ -28,7 +28,7 @@ pub fn text(tests: [Test], job: Job, plan: Plan, separator: csv.Separator) -> Te
   table.write_header<Row>()
   for test_at, test in tests {
     test_name = on_one_line(test.name.typed)
-    for at, sample in report.in_sheet_order(plan.samples[test_at]) {
+    for at, sample in in_sheet_order(plan.samples[test_at]) {
       number = "{at + 1}"
       for member in sample.members {
         material = on_one_line(job.materials[member.material].name.typed)

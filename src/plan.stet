@@ -14,6 +14,11 @@ import ./toy_search
 // `samples` has a list for each test.
 pub data Plan { samples: List<List<Sample>>, teardown: Teardown }
 
+// A test's samples are numbered from 1 in this order, which puts the pools first.
+pub fn in_sheet_order(samples: [Sample]) -> List<Sample> {
+  samples.sorted_by(sample => not sample.is_pool())
+}
+
 // Fails if the toys on hand are too few.
 pub fn make(tests: [Test], job: Job) -> Plan {
   proved require every test in tests { lab.is_complete(test) }

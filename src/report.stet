@@ -1,10 +1,9 @@
 // Writes a plan out for the bench: a summary, the toys to take apart, and the weighing sheets.
 
-import printf { replace_control_chars }
-import unicode { Align }
 import ./job { Job, Product }
 import ./lab { Mg, Test }
-import ./plan { Plan }
+import ./layout { counted, heading, indented_table, printable }
+import ./plan { Plan, in_sheet_order }
 import ./pool { Member, Sample }
 import ./teardown { Teardown }
 
@@ -74,11 +73,6 @@ fn product_block(product: Product, toys: Int, rows: [List<Text>]) -> Text {
     + indented_table(header + rows, [:left, :right, :right])
 }
 
-// A test's samples are numbered from 1 in this order, which puts the pools first.
-pub fn in_sheet_order(samples: [Sample]) -> List<Sample> {
-  samples.sorted_by(sample => not sample.is_pool())
-}
-
 fn weighing_sheet(test: Test, job: Job, samples: [Sample]) -> Text {
   ordered = in_sheet_order(samples)
   blocks = List.filled_by(samples.size, at => sample_block(test, job, at + 1, ordered[at]))
@@ -122,40 +116,4 @@ fn sample_block(test: Test, job: Job, number: Int, sample: Sample) -> Text {
 fn remark(test: Test, job: Job, member: Member) -> Text {
   if pool.is_likely_failure(test.method, member) { return "likely failure" }
   if test.tested.has(job.materials[member.material].name.key) { "" } else { "no past results" }
-}
-
-// Thousands aren't marked, since a Vietnamese reader takes 1,740 for less than two.
-pub fn counted(count: Int, noun: Str) -> Text {
-  if count == 1 { "1 {noun}" } else { "{count} {noun}s" }
-}
-
-pub fn heading(title: Str) -> Text { "== {printable(title)} ==\n\n" }
-
-pub fn indented_table(rows: [List<Text>], alignments: [Align]) -> Text {
-  cells = rows.map(row => row.map(cell => on_one_line(cell)))
-  unicode.format_table(cells, alignments).lines().map(line => "  {line}\n").join("")
-}
-
-// Makes a name safe to print, as `indented_table` does for each of its cells.
-pub fn printable(name: Str) -> Text { replace_control_chars(on_one_line(name)) }
-
-// Each run of line breaks, with any spaces around it, becomes one space. That keeps the name's key.
-pub fn on_one_line(name: Str) -> Text {
-  if not has_line_break(name) { return name }
-
-  var line = "", rest = name
-  while not rest.is_empty() {
-    (word, after_word) = unicode.split_prefix_where(rest, c => not c.is_space())
-    (gap, after_gap) = unicode.split_prefix_where(after_word, c => c.is_space())
-    line.add(word)
-    line.add(if has_line_break(gap) { " " } else { gap })
-    rest = after_gap
-  }
-
-  line
-}
-
-// Besides LF and CR, a word processor may put in any of Unicode's other line breaks.
-fn has_line_break(text: Str) -> Bool {
-  text.chars.any(c => c is '\n'..='\r' | '\u{85}' | '\u{2028}' | '\u{2029}')
 }

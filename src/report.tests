@@ -67,8 +67,6 @@ test "a name can't add a line or an escape code to the sheets" {
   expect report_of(job).lines().size == plain.lines().size and not report_of(job).has('\u{1b}')
 }
 
-expect on_one_line("\n Sơn  đỏ \r\n") == " Sơn  đỏ "
-
 test "a large count has no comma that could pass for a decimal mark" {
   report = report_of(job_of(1, [[(0, 0.1)]]))
   expect report.contains("with 1000 toys to take apart") and report.contains("p0: 1000 toys")

@@ -2,7 +2,7 @@
 
 import ./job { Job }
 import ./lab { Test }
-import ./report { counted, heading, indented_table, printable }
+import ./layout { counted, heading, indented_table, printable }
 import ./verdict { Outcome, Verdict, Verdicts }
 
 pub fn text(tests: [Test], job: Job, verdicts: Verdicts) -> Text {

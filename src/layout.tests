@@ -1,0 +1,1 @@
+expect on_one_line("\n Sơn  đỏ \r\n") == " Sơn  đỏ "

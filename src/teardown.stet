@@ -8,22 +8,20 @@ import ./supply
 // collect from each of its sources.
 pub data Teardown { toys: List<Int>, taken: List<List<Mg>> }
 
-// Collects what's needed of each material. `suggested` has a count of toys for each product, and
-// only guides the choice of sources: the counts in the result come from what is really taken.
+// Collects what's needed of each material. `suggested` has a count of toys for each product,
+// which are enough. The counts in the result come from what is really taken, and are no higher.
 pub fn collect(job: Job, needs: [Mg], suggested: [Int]) -> Teardown {
   require needs.size == job.materials.size and needs.all(need => need >= 0)
   require suggested.size == job.products.size and suggested.all(count => count >= 0)
+  proved require supply.is_enough(job, needs, suggested)
   claim result.taken.size == needs.size
   claim every at, material in job.materials {
     result.taken[at].sum() == needs[at]
       and provides(result.toys, material.sources, result.taken[at])
   }
 
-  // If the suggested toys are enough, no more are asked for.
   claim result.toys.size == job.products.size
-  claim if supply.is_enough(job, needs, suggested) {
-    every product, count in result.toys { 0 <= count <= suggested[product] }
-  }
+  claim every product, count in result.toys { 0 <= count <= suggested[product] }
 
   var toys = List.filled(job.products.size, 0), taken = List<List<Mg>>()
   for at, material in job.materials {
@@ -43,13 +41,13 @@ pub spec fn provides(toys: [Int], sources: [Source], amounts: [Mg]) -> Bool {
   }
 }
 
-// Takes from the largest supply first, so that a material comes from few products. Whatever the
-// suggested toys lack comes from the source that has the most in one toy.
+// Takes from the largest supply first, so that a material comes from few products.
 fn split(need: Mg, sources: Sources, suggested: [Int]) -> List<Mg> {
   require need >= 0
+  proved require supply.total(suggested, sources) >= need.units
   claim result.size == sources.size and result.sum() == need
   claim every amount in result { amount >= 0 }
-  claim if supply.total(suggested, sources) >= need.units { provides(suggested, sources, result) }
+  claim provides(suggested, sources, result)
 
   supplies = sources.map(source => yield_up_to(need, source, suggested[source.product]))
   var amounts = List.filled(sources.size, Mg(0)), left = need
@@ -70,8 +68,6 @@ fn split(need: Mg, sources: Sources, suggested: [Int]) -> List<Mg> {
   }
 
   prove left == 0 or amounts.sum().units == supply.total(suggested, sources)
-  richest = sources.find_max_by(source => source.per_toy) else panic("a material has a source")
-  amounts[richest] += left
   amounts
 }
 

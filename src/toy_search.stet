@@ -1,6 +1,6 @@
 // Looks for a small number of toys that yield what's needed of every material. Finding the smallest
-// is as hard as set cover, so this makes a greedy choice and then improves it. Nothing here decides
-// whether the toys provide what's taken, since teardown.stet takes the answer only as a suggestion.
+// is as hard as set cover, so this makes a greedy choice and then improves it. teardown.stet then
+// decides how much is collected from each product.
 
 import ./job { Job, OnHand }
 import ./lab { Mg }

@@ -53,7 +53,12 @@ pub fn check(file: File, findings: [Finding], job: Job) {
   claim fails == any finding in findings { is_in_doubt(finding.row, job) }
 
   var materials = Index()
-  for material in job.materials { _ = materials.add(material.name) }
+  for at, material in job.materials {
+    invariant materials.names.size == at
+      and every done in 0..at { materials.names[done] == job.materials[done].name }
+
+    _ = materials.add(material.name)
+  }
 
   for finding in findings {
     name = finding.row.material
@@ -79,6 +84,13 @@ pub spec fn has_twins(products: [Product]) -> Bool {
     any bare in products {
       bare.name.key != accented.name.key and bare.name.key == plain(accented.name.key)
     }
+  }
+}
+
+// The same of the names in an Index.
+pub spec fn Index.has_twins(self) -> Bool {
+  any accented in @names {
+    any bare in @names { bare.key != accented.key and bare.key == plain(accented.key) }
   }
 }
 

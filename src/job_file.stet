@@ -20,6 +20,8 @@ pub fn read(file: File, tests: [Test]) -> Job {
   var products = accents.Index(), on_hand = Map<Size, OnHand>(), materials = Map<Text, Listed>()
   var rows = input.rows<JobRow>(file)
   while rows.next() {
+    invariant not products.has_twins()
+
     row = rows.read<JobRow>()
     (name, kind) = (Spelling(row.material), Spelling(row.kind))
 
@@ -64,6 +66,9 @@ pub fn read(file: File, tests: [Test]) -> Job {
 // Returns the product's position. One that was typed both with and without its accents is refused,
 // since it could pass under one name while a material failed under the other.
 fn find_or_add_product(row: Place, edit products: accents.Index, name: Spelling) -> Size {
+  proved require not products.has_twins()
+  claim not products.has_twins()
+
   match products.find(name) {
     :same(at) => at
     :unknown => products.add(name)

@@ -205,8 +205,7 @@ fn read_history(file: File, edit tests: List<Test>) -> List<Finding> {
   claim every test in tests { lab.is_complete(test) }
   claim if succeeds { has_history_of(file, result, tests) }
 
-  var findings = List<Finding>()
-  for row in take past_results(file) { findings.push(finding_in(file, tests, row)) }
+  findings = findings_in(file, tests, past_results(file))
   for edit test in tests {
     test.history = history.highest(findings, test)
     test.tested = history.tested_by(findings, test)
@@ -216,24 +215,33 @@ fn read_history(file: File, edit tests: List<Test>) -> List<Finding> {
 }
 
 // Fails for an unknown test or analyte, whose result would otherwise be lost.
-fn finding_in(file: File, tests: [Test], take row: PastResult) -> Finding {
-  claim if succeeds {
-    result.row == old row and history.counts_as(result.row, result.level, tests)
+fn findings_in(file: File, tests: [Test], take rows: List<PastResult>) -> List<Finding> {
+  claim if succeeds { are_findings_of(old rows, result, tests) }
+
+  var findings = List<Finding>()
+  for at, row in take rows {
+    invariant are_findings_of((old rows)[..at], findings, tests)
+
+    place = Place { file, line: row.line }
+    test = tests[find_test(place, tests, row.test)]
+    analyte = test.analytes[find_analyte(place, test, row.analyte)]
+    findings.push(Finding { level: history.level_of(row.reading, analyte.detection), row })
   }
 
-  place = Place { file, line: row.line }
-  test = tests[find_test(place, tests, row.test)]
-  analyte = test.analytes[find_analyte(place, test, row.analyte)]
-  Finding { level: history.level_of(row.reading, analyte.detection), row }
+  findings
 }
 
-// The findings are the file's rows with what each counts as, and each test has the highest of them.
+// Each row is there with what it counts as.
+spec fn are_findings_of(rows: [PastResult], findings: [Finding], tests: [Test]) -> Bool {
+  rows.size == findings.size and every at, row in rows {
+    findings[at].row == row and history.counts_as(row, findings[at].level, tests)
+  }
+}
+
+// The findings are the file's rows, and each test has the highest of them.
 pub spec fn has_history_of(file: File, findings: [Finding], tests: [Test]) -> Bool {
   past_results(file) returns rows
-    and rows.size == findings.size
-    and (every at, row in rows {
-      findings[at].row == row and history.counts_as(row, findings[at].level, tests)
-    })
+    and are_findings_of(rows, findings, tests)
     and every test in tests { history.is_recorded(findings, test) }
 }
 

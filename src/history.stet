@@ -70,9 +70,7 @@ pub fn tested_by(findings: [Finding], test: Test) -> Set<Text> {
   claim are_tested_by(result, findings, test)
 
   var materials = Set<Text>()
-  for at, finding in findings {
-    invariant are_tested_by(materials, findings[..at], test)
-
+  for finding in findings {
     if finding.row.test.key == test.name.key { materials.add(finding.row.material.key) }
   }
 

@@ -5,34 +5,30 @@ The last job is far larger than a real one.
 """
 import csv
 import math
-import os
-import random
 import re
-import subprocess
-import time
 from collections import Counter, defaultdict
 
 import audit
 import audit_verdicts
-from audit_verdicts import toypool
+from support import program
+from support.jobs import seeded_job
+from support.spreadsheet import shuffled
 
 OPTIONS = [[], ["--form"], ["--results", "bench.csv"]]
 
 
-def add_column(rng, order, on_hand):
+def add_column(rng, job, on_hand):
     """Puts each product's number on one or more of its rows in job.csv."""
     with open("job.csv", encoding="utf-8-sig", newline="") as file:
-        separator = ";" if ";" in file.readline() else ","
-        file.seek(0)
-        header, *rows = [row for row in csv.reader(file, delimiter=separator) if any(row)]
-    one_row_of = {product: at for at, (product, _) in audit.shuffled(rng, list(enumerate(order)))}
+        header, *rows = [row for row in csv.reader(file, delimiter=job.separator) if any(row)]
+    one_row_of = {product: at for at, (product, _) in shuffled(rng, list(enumerate(job.order)))}
     column = rng.randint(0, len(header))
     header.insert(column, "toys_on_hand")
-    for at, (product, _) in enumerate(order):
+    for at, (product, _) in enumerate(job.order):
         is_filled = at == one_row_of[product] or rng.random() < 0.5
         rows[at].insert(column, on_hand.get(product, "") if is_filled else "")
     with open("job.csv", "w", encoding="utf-8", newline="") as file:
-        csv.writer(file, delimiter=separator).writerows([header, *rows])
+        csv.writer(file, delimiter=job.separator).writerows([header, *rows])
 
 
 def random_numbers(rng, toys, share):
@@ -65,20 +61,18 @@ def top_up(rng, sources, needs, on_hand):
 def audit_refusal(material, need, held):
     message = f"{material}, which needs {float(need):.1f} mg where they hold {float(held):.1f} mg"
     for options in OPTIONS:
-        ran = subprocess.run([os.environ["PROGRAM"], "lab", "job.csv", *options], capture_output=True)
-        assert (ran.returncode, ran.stdout) == (1, b""), "too few toys weren't refused"
-        assert ran.stderr.decode() == f"toypool: job.csv: too few toys on hand for {message}\n"
+        assert program.refusal(*options) == f"toypool: job.csv: too few toys on hand for {message}\n"
 
 
 def toys_in(sheets):
     return audit.read_toys(audit.read_sections(sheets)["Toys to take apart"])
 
 
-def audit_plan(job, on_hand, usual, printed):
+def audit_plan_with_numbers(job, on_hand, usual, printed):
     """Returns whether the usual toys fit the numbers."""
     number = re.compile(r"^(.+)(: \d+ toys?) \((\d+) on hand\)$", re.MULTILINE)
     sheets = number.sub(r"\1\2", printed)
-    audit.audit(job.tests, job.kind_of, job.per_toy, sheets)
+    audit.audit_plan(job, sheets)
     toys, usual_toys = toys_in(sheets)[0], toys_in(usual)[0]
     assert all(toys[product] <= count for product, count in on_hand.items()), "more toys than are on hand"
     shown = {product: int(count) for product, _, count in number.findall(printed)}
@@ -90,44 +84,37 @@ def audit_plan(job, on_hand, usual, printed):
     return fits
 
 
-def run(seed, *sizes, tops_up=False):
+def audit_job(seed, *sizes, tops_up=False, timed_as=None):
     """Audits one random job, and returns what the numbers did to it."""
-    rng = random.Random(seed)
-    tests, kind_of, per_toy = audit.random_job(rng, *sizes)
-    order = audit.write_input(rng, tests, kind_of, per_toy)
-    job = audit_verdicts.Job(tests, kind_of, per_toy, *(list(dict.fromkeys(names)) for names in zip(*order)))
-    planned = list(audit_verdicts.planned_runs(job, toypool()))
-    audit_verdicts.audit_random_results(rng, job, planned)
-    usual = [toypool(*options) for options in OPTIONS]
+    with seeded_job(seed, *sizes) as (rng, job):
+        # This leaves results in bench.csv that get verdicts.
+        audit_verdicts.audit_random_results(rng, job, list(audit_verdicts.planned_runs(job, program.printed())))
+        usual = [program.printed(*options) for options in OPTIONS]
 
-    toys, collected = toys_in(usual[0])
-    needs, sources = Counter(), defaultdict(dict)
-    for row in collected:
-        needs[row.material] += row.mg
-    for product, material in order:
-        sources[material][product] = per_toy[product, material]
+        toys, collected = toys_in(usual[0])
+        needs, sources = Counter(), defaultdict(dict)
+        for row in collected:
+            needs[row.material] += row.mg
+        for product, material in job.order:
+            sources[material][product] = job.per_toy[product, material]
 
-    on_hand = random_numbers(rng, toys, 1 if tops_up else rng.choice([0, 0.5, 1, 1]))
-    if tops_up:
-        top_up(rng, sources, needs, on_hand)
-    add_column(rng, order, on_hand)
+        on_hand = random_numbers(rng, toys, 1 if tops_up else rng.choice([0, 0.5, 1, 1]))
+        if tops_up:
+            top_up(rng, sources, needs, on_hand)
+        add_column(rng, job, on_hand)
 
-    try:
         for material, held in shortages(sources, needs, on_hand).items():
             audit_refusal(material, needs[material], held)
             return "refused"
-        start = time.monotonic()
-        printed = toypool()
-        if len(kind_of) > 1000:
-            print(f"{len(kind_of):,} materials with few toys took {time.monotonic() - start:.1f} s")
-        assert [toypool(*options) for options in OPTIONS[1:]] == usual[1:], "the form or a verdict changed"
-        return "kept" if audit_plan(job, on_hand, usual[0], printed) else "changed"
-    except AssertionError as error:
-        raise AssertionError(f"seed {seed}: {error}") from error
+        printed = program.printed(timed_as=timed_as)
+        assert [program.printed(*options) for options in OPTIONS[1:]] == usual[1:], "the form or a verdict changed"
+        return "kept" if audit_plan_with_numbers(job, on_hand, usual[0], printed) else "changed"
 
 
 if __name__ == "__main__":
-    outcomes = Counter(run(seed, 1 + seed % 15, 1 + seed % 7, 2, 1, tops_up=seed % 2 == 0) for seed in range(300))
+    outcomes = Counter(
+        audit_job(seed, 1 + seed % 15, 1 + seed % 7, 2, 1, tops_up=seed % 2 == 0) for seed in range(300)
+    )
     for outcome in ["refused", "kept", "changed"]:
         assert outcomes[outcome] > 30, f"the random jobs are hardly ever {outcome}: {outcomes}"
-    assert run(0, 3000, 500, 5, 2, tops_up=True) == "changed"
+    assert audit_job(0, 3000, 500, 5, 2, tops_up=True, timed_as="3,000 materials with few toys") == "changed"

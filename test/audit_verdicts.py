@@ -6,25 +6,19 @@ than a real one.
 """
 import csv
 import io
-import os
-import random
-import subprocess
-import time
 from collections import Counter, defaultdict, namedtuple
 from fractions import Fraction
 
 import audit
-from audit import MG_STEP, NEVER_POOLED, NOTHING_FOUND, PPM_STEP, Above, Below
+from support import program
+from support.jobs import MG_STEP, NEVER_POOLED, NOTHING_FOUND, PPM_STEP, seeded_job
+from support.spreadsheet import Above, Below, retyped, shuffled, write_table
 
 COLUMNS = "test,sample,material,weighed_mg,analyte,reading_ppm"
 VERDICTS = ["fail", "retest", "waiting", "pass"]
 
 # `masses` is keyed by material, and `readings` by analyte. A value that isn't in yet is "".
 Run = namedtuple("Run", "test name masses readings")
-
-
-def toypool(*options):
-    return subprocess.check_output([os.environ["PROGRAM"], "lab", "job.csv", *options]).decode()
 
 
 # ## The model
@@ -126,11 +120,9 @@ def audit_form(job, planned):
     for run in planned:
         rows += [[run.test, run.name, material, "", "", ""] for material in run.masses]
         rows += [[run.test, run.name, "", "", analyte, ""] for analyte in run.readings]
-    with open("job.csv", encoding="utf-8") as file:
-        separator = ";" if ";" in file.readline() else ","
     expected = io.StringIO()
-    csv.writer(expected, delimiter=separator, lineterminator="\n").writerows(rows)
-    assert toypool("--form") == "\ufeff" + expected.getvalue(), "the form isn't the sheets' samples"
+    csv.writer(expected, delimiter=job.separator, lineterminator="\n").writerows(rows)
+    assert program.printed("--form") == "\ufeff" + expected.getvalue(), "the form isn't the sheets' samples"
 
 
 def random_reading(rng, test, masses, kind_of, analyte):
@@ -175,13 +167,13 @@ def write_results(rng, runs):
     """Saves the samples' rows in any order, with their names retyped. Returns the rows."""
     rows = [(run, material, mass, "", "") for run in runs for material, mass in run.masses.items()]
     rows += [(run, "", "", analyte, reading) for run in runs for analyte, reading in run.readings.items()]
-    rows, met, typed = audit.shuffled(rng, rows), set(), []
+    rows, met, typed = shuffled(rng, rows), set(), []
     for run, material, mass, analyte, reading in rows:
-        name = audit.retyped(rng, run.name) if (run.test, run.name) in met else run.name
+        name = retyped(rng, run.name) if (run.test, run.name) in met else run.name
         met.add((run.test, run.name))
-        test, material, analyte = (audit.retyped(rng, each) for each in [run.test, material, analyte])
+        test, material, analyte = (retyped(rng, each) for each in [run.test, material, analyte])
         typed.append((test, name, material, mass, analyte, reading))
-    audit.write_table(rng, "bench.csv", COLUMNS, typed)
+    write_table(rng, "bench.csv", COLUMNS, typed)
     return rows
 
 
@@ -189,10 +181,8 @@ def audit_results(rng, job, runs):
     """Returns the report."""
     rows = write_results(rng, runs)
     first_met = {(run.test, run.name): run for run, *_ in rows}
-    start = time.monotonic()
-    report = toypool("--results", "bench.csv")
-    if len(rows) > 100_000:
-        print(f"{len(rows):,} rows of results took {time.monotonic() - start:.1f} s")
+    timed_as = f"{len(rows):,} rows of results" if len(rows) > 100_000 else None
+    report = program.printed("--results", "bench.csv", timed_as=timed_as)
     printed = {
         heading: [[audit.cells(line) for line in block] for block in blocks]
         for heading, blocks in audit.read_sections(report).items()
@@ -209,10 +199,9 @@ def audit_heavy_pool(rng, job, runs):
             so_far[run.test, run.name].masses[material] = mass
         if is_too_heavy(job.tests[run.test], so_far[run.test, run.name]):
             break
-    ran = subprocess.run([os.environ["PROGRAM"], "lab", "job.csv", "--results", "bench.csv"], capture_output=True)
-    assert (ran.returncode, ran.stdout) == (1, b""), "a pool that's too heavy wasn't refused"
-    assert f"the masses in sample {run.name} of {run.test} add up" in ran.stderr.decode(), "a wrong refusal"
-    return ran.stderr.decode()
+    refusal = program.refusal("--results", "bench.csv")
+    assert f"the masses in sample {run.name} of {run.test} add up" in refusal, "a wrong refusal"
+    return refusal
 
 
 def audit_random_results(rng, job, planned):
@@ -223,28 +212,18 @@ def audit_random_results(rng, job, planned):
     return refusal + audit_results(rng, job, accepted)
 
 
-Job = namedtuple("Job", "tests kind_of per_toy products materials")
-
-
-def run(seed, *sizes):
+def audit_job(seed, *sizes):
     """Audits one random job, and returns what it prints for random results."""
-    rng = random.Random(seed)
-    tests, kind_of, per_toy = audit.random_job(rng, *sizes)
-    order = audit.write_input(rng, tests, kind_of, per_toy)
-    products, materials = (list(dict.fromkeys(names)) for names in zip(*order))
-    job = Job(tests, kind_of, per_toy, products, materials)
-    planned = list(planned_runs(job, toypool()))
-    try:
+    with seeded_job(seed, *sizes) as (rng, job):
+        planned = list(planned_runs(job, program.printed()))
         audit_form(job, planned)
-        as_planned = audit_results(rng, job, planned)
-        assert f"0 fail, 0 retest, 0 waiting, {len(products)} pass." in as_planned, "the sheet's figures don't pass"
+        all_pass = f"0 fail, 0 retest, 0 waiting, {len(job.products)} pass."
+        assert all_pass in audit_results(rng, job, planned), "the sheet's figures don't pass"
         return audit_random_results(rng, job, planned)
-    except AssertionError as error:
-        raise AssertionError(f"seed {seed}: {error}") from error
 
 
 if __name__ == "__main__":
-    reports = "".join(run(seed, 1 + seed % 20, 1 + seed % 7, 1 + seed % 3, 1 + seed % 4) for seed in range(150))
+    reports = "".join(audit_job(seed, 1 + seed % 20, 1 + seed % 7, 1 + seed % 3, 1 + seed % 4) for seed in range(150))
     for words in [f": {verdict}\n" for verdict in VERDICTS] + ["reserve", "collect more", "None.", "add up"]:
         assert reports.count(words) > 10, f"the random results hardly ever print {words!r}"
-    run(0, 3000, 500, 5, 19)
+    audit_job(0, 3000, 500, 5, 19)

@@ -1,5 +1,5 @@
 #!/usr/bin/env python3
-"""Adds numbers of toys on hand to audit.py's random jobs, and compares what's printed with and without.
+"""Adds numbers of toys on hand to random jobs, and compares what's printed with and without.
 
 The last job is far larger than a real one.
 """
@@ -8,10 +8,11 @@ import math
 import re
 from collections import Counter, defaultdict
 
-import audit
 import audit_verdicts
 from support import program
 from support.jobs import seeded_job
+from support.plan_rules import audit_plan
+from support.sheets import read_sections, read_toys
 from support.spreadsheet import shuffled
 
 OPTIONS = [[], ["--form"], ["--results", "bench.csv"]]
@@ -65,14 +66,14 @@ def audit_refusal(material, need, held):
 
 
 def toys_in(sheets):
-    return audit.read_toys(audit.read_sections(sheets)["Toys to take apart"])
+    return read_toys(read_sections(sheets)["Toys to take apart"])
 
 
 def audit_plan_with_numbers(job, on_hand, usual, printed):
     """Returns whether the usual toys fit the numbers."""
     number = re.compile(r"^(.+)(: \d+ toys?) \((\d+) on hand\)$", re.MULTILINE)
     sheets = number.sub(r"\1\2", printed)
-    audit.audit_plan(job, sheets)
+    audit_plan(job, sheets)
     toys, usual_toys = toys_in(sheets)[0], toys_in(usual)[0]
     assert all(toys[product] <= count for product, count in on_hand.items()), "more toys than are on hand"
     shown = {product: int(count) for product, _, count in number.findall(printed)}

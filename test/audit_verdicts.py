@@ -1,5 +1,5 @@
 #!/usr/bin/env python3
-"""Runs --form and --results on audit.py's random jobs, and compares them with a plain model.
+"""Runs --form and --results on random jobs, and compares them with a plain model.
 
 The model follows the lab's own wording of the rules, in exact fractions. The last job is far larger
 than a real one.
@@ -9,9 +9,9 @@ import io
 from collections import Counter, defaultdict, namedtuple
 from fractions import Fraction
 
-import audit
 from support import program
 from support.jobs import MG_STEP, NEVER_POOLED, NOTHING_FOUND, PPM_STEP, seeded_job
+from support.sheets import cells, counted, read_sample, read_sections
 from support.spreadsheet import Above, Below, retyped, shuffled, write_table
 
 COLUMNS = "test,sample,material,weighed_mg,analyte,reading_ppm"
@@ -99,7 +99,7 @@ def expected_sections(job, runs):
     summary = ", ".join(f"{counts[verdict]} {verdict}" for verdict in VERDICTS)
     header = ["Test", "Material", "Analytes", "Weigh mg", "Source"]
     return {
-        "Verdicts": [[[f"{audit.counted(len(blocks), 'product')}: {summary}."]], *blocks],
+        "Verdicts": [[[f"{counted(len(blocks), 'product')}: {summary}."]], *blocks],
         "Retests": [[header, *retests] if retests else [["None."]]],
     }
 
@@ -108,10 +108,10 @@ def expected_sections(job, runs):
 
 def planned_runs(job, sheets):
     """The sheets' samples, weighed exactly, with each reading at the sheet's figure."""
-    sections = audit.read_sections(sheets)
+    sections = read_sections(sheets)
     for name in job.tests:
         for number, block in enumerate(sections.get(f"Weighing sheet: {name}", []), 1):
-            members, thresholds = audit.read_sample(name, number, block)
+            members, thresholds = read_sample(name, number, block)
             yield Run(name, str(number), {member.material: member.portion for member in members}, thresholds)
 
 
@@ -184,8 +184,8 @@ def audit_results(rng, job, runs):
     timed_as = f"{len(rows):,} rows of results" if len(rows) > 100_000 else None
     report = program.printed("--results", "bench.csv", timed_as=timed_as)
     printed = {
-        heading: [[audit.cells(line) for line in block] for block in blocks]
-        for heading, blocks in audit.read_sections(report).items()
+        heading: [[cells(line) for line in block] for block in blocks]
+        for heading, blocks in read_sections(report).items()
     }
     assert printed == expected_sections(job, first_met.values()), "the verdicts aren't the model's"
     return report

@@ -1,89 +1,9 @@
-#!/usr/bin/env python3
-"""Runs the built program on random labs and jobs, and audits the printed sheets.
+"""Checks a printed plan against its job, by the rules in NOTES.md, in exact fractions."""
+from collections import Counter, defaultdict
 
-The audit knows only the input tables and the text that a technician would read. It follows the
-rules in NOTES.md, in exact fractions. The last job is far larger than a real one.
-"""
-import re
-from collections import Counter, defaultdict, namedtuple
-from fractions import Fraction
+from .jobs import MG_STEP, NEVER_POOLED, PPM_STEP
+from .sheets import cells, counted, read_sample, read_sections, read_toys
 
-from support import program
-from support.jobs import MG_STEP, NEVER_POOLED, PPM_STEP, seeded_job
-
-BLANK = "_" * 10
-
-# What the sheets say. A `note` or a `remark` is a list of one text, or empty.
-Collected = namedtuple("Collected", "product material per_toy mg note")
-Member = namedtuple("Member", "material kind portion reserve remark")
-Sample = namedtuple("Sample", "members thresholds")
-
-
-# ## Reading the sheets. A line that isn't understood fails the audit.
-
-def match(pattern, line):
-    found = re.fullmatch(pattern, line)
-    assert found, f"{line!r} isn't {pattern!r}"
-    return found.groups()
-
-
-def cells(line):
-    return re.split(" {2,}", line.strip(" "))
-
-
-def counted(count, noun):
-    return f"{count} {noun}" + ("" if count == 1 else "s")
-
-
-def read_sections(text):
-    """Returns each heading's blocks, which are lists of lines."""
-    before, *parts = re.split(r"^== (.+) ==\n", text, flags=re.MULTILINE)
-    headings = parts[::2]
-    assert before == "" and len(set(headings)) == len(headings)
-    return {
-        heading: [block.split("\n") for block in body.strip("\n").split("\n\n")]
-        for heading, body in zip(headings, parts[1::2])
-    }
-
-
-def read_toys(blocks):
-    """Returns the toys of each product, and the rows of what is collected from them."""
-    toys, collected = {}, []
-    for title, *lines in blocks:
-        if lines:
-            product, count = match(r"(.+): (\d+) toys?", title)
-            assert cells(lines[0]) == ["Material", "Per toy mg", "Collect mg"]
-        else:
-            (product,), count = match("(.+): no toys, since its materials come from other products", title), 0
-        assert product not in toys
-        toys[product] = int(count)
-        for material, per_toy, mg, *note in map(cells, lines[1:]):
-            collected.append(Collected(product, material, Fraction(per_toy), Fraction(mg), note))
-    return toys, collected
-
-
-def read_sample(test_name, number, block):
-    size, total = match(rf"{test_name} #{number}: (alone|pool of \d+), ([\d.]+) mg", block[0])
-    header, *rows = map(cells, block[1:])
-    assert header == ["Material", "Kind", "Weigh mg", "Reserve mg", "Weighed mg"]
-    middle = [row[0] for row in rows].index("Analyte")
-    members, thresholds = [], {}
-    for material, kind, portion, reserve, blank, *remark in rows[:middle]:
-        assert blank == BLANK
-        members.append(Member(material, kind, Fraction(portion), Fraction(reserve), remark))
-    for analyte, threshold, blank in rows[middle + 1:]:
-        assert blank == BLANK and analyte not in thresholds
-        thresholds[analyte] = Fraction(threshold)
-
-    is_pool = len(members) > 1
-    assert size == (f"pool of {len(members)}" if is_pool else "alone")
-    assert Fraction(total) == sum(member.portion for member in members)
-    title = "Retest each above ppm" if is_pool else "Fails above ppm"
-    assert rows[middle] == ["Analyte", title, "Reading ppm"], "a reading has the wrong heading"
-    return Sample(members, thresholds)
-
-
-# ## The rules
 
 def remark_for(test, kind, material):
     if any(test.past[material, a] * 100 >= test.limits[kind, a] * test.alone for a in test.detection):
@@ -184,19 +104,3 @@ def audit_plan(job, text):
     audit_toys(job.per_toy, used, toys, collected)
     audit_summary(job.kind_of, toys, samples, sections.pop("Pooling plan"))
     assert not sections
-
-
-def audit_job(seed, *sizes, timed_as=None):
-    """Audits one random job, and returns its sheets."""
-    with seeded_job(seed, *sizes) as (_, job):
-        sheets = program.printed(timed_as=timed_as)
-        audit_plan(job, sheets)
-        return sheets
-
-
-if __name__ == "__main__":
-    sheets = "".join(audit_job(seed, 1 + seed % 40, 1 + seed % 7, 3, 1 + seed % 3) for seed in range(150))
-    assert sheets.count("pool of") > 500, "the random jobs hardly pool anything"
-    for words in ["likely failure", "no past results", "part of", "no toys"]:
-        assert sheets.count(words) > 10, f"the random jobs hardly ever print {words!r}"
-    audit_job(0, 3000, 500, 5, 19, timed_as="3,000 materials in 500 products")

@@ -8,8 +8,8 @@ import math
 import re
 from collections import Counter, defaultdict
 
-import audit_verdicts
 from support import program
+from support.bench import audit_random_bench, planned_runs
 from support.jobs import seeded_job
 from support.plan_rules import audit_plan
 from support.sheets import read_sections, read_toys
@@ -89,7 +89,7 @@ def audit_job(seed, *sizes, tops_up=False, timed_as=None):
     """Audits one random job, and returns what the numbers did to it."""
     with seeded_job(seed, *sizes) as (rng, job):
         # This leaves results in bench.csv that get verdicts.
-        audit_verdicts.audit_random_results(rng, job, list(audit_verdicts.planned_runs(job, program.printed())))
+        audit_random_bench(rng, job, list(planned_runs(job, program.printed())))
         usual = [program.printed(*options) for options in OPTIONS]
 
         toys, collected = toys_in(usual[0])

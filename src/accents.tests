@@ -82,6 +82,15 @@ test "a failure under Sơn đỏ isn't lost for SON DO" {
   expect tables.outcome(:plan) == in_doubt(2, "Sơn đỏ", "SON DO")
 }
 
+test "the refusal gives the first row in doubt, even if it's clean, and the first name that fits" {
+  tables = Tables {
+    history: "Tìm,Lead,Pb,12\nTim,Lead,Pb,ND\nTIM,Lead,Pb,500",
+    job: "Xe đua,Tím,paint,120\nXe đua,Tìm,paint,120",
+  }
+
+  expect tables.outcome(:form) == in_doubt(3, "Tim", "Tím")
+}
+
 test "names that both have accents, or are both in the job, are different materials" {
   tables = Tables {
     history: "Sơn vang,Lead,Pb,500\nTim,Lead,Pb,500\nSon lam,Lead,Pb,500",
@@ -129,6 +138,16 @@ test "Xe đua doesn't pass while its failing material is under Xe dua" {
   }
 
   expect tables.outcome(:verdicts) == "refused: {twins(3, "Xe dua", "Xe đua")}"
+}
+
+test "Ban is refused beside Bàn and Bán, and the first of those is named" {
+  job = """
+    Bàn,Sơn đỏ,paint,120
+    Bán,Sơn đỏ,paint,120
+    bàn,Sơn cam,paint,120
+    Ban,Sơn cam,paint,120
+    """
+  expect Tables { job }.outcome(:verdicts) == "refused: {twins(5, "Ban", "Bàn")}"
 }
 
 test "the first product that's there with and without accents stops every output" with scenarios {

@@ -264,3 +264,49 @@ test "past results from different tests are added up" {
     "Migration: Sơn vàng",
   ]
 }
+
+test "<45 is a likely failure against 90, while <44.9999 and 27 just share a pool" {
+  history = """
+    Sơn cam,Lead,Pb,<44.9999
+    Sơn đỏ,Lead,Pb,27
+    Sơn đỏ,Lead,Pb,ND
+    SƠN  THUỶ TINH,lead,PB,<45
+    """
+  job = "Xe đua,Sơn cam,paint,60\nXe đua,Sơn đỏ,paint,120\nXe đua,Sơn thủy tinh,paint,45"
+  expect Tables { history, job }.printed(:plan) == """
+    == Pooling plan ==
+
+    3 materials in 1 product, with 3 toys to take apart.
+    Numbers have a decimal point. A reading in ppm is mg per kg of the whole sample.
+
+      Test       Materials  Samples  Saved
+      Lead               3        2      1
+      All tests          3        2      1
+
+
+    == Toys to take apart ==
+
+    Xe đua: 3 toys
+      Material       Per toy mg  Collect mg
+      Sơn cam              60.0       150.0
+      Sơn đỏ              120.0       150.0
+      Sơn thủy tinh        45.0       100.0
+
+
+    == Weighing sheet: Lead ==
+
+    Lead #1: pool of 2, 100.0 mg
+      Material  Kind   Weigh mg  Reserve mg  Weighed mg
+      Sơn cam   paint      50.0       100.0  __________
+      Sơn đỏ    paint      50.0       100.0  __________
+      Analyte  Retest each above ppm  Reading ppm
+      Pb                          36  __________
+
+    Lead #2: alone, 100.0 mg
+      Material       Kind   Weigh mg  Reserve mg  Weighed mg
+      Sơn thủy tinh  paint     100.0         0.0  __________  likely failure
+      Analyte  Fails above ppm  Reading ppm
+      Pb                    90  __________
+
+    """
+}

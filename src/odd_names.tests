@@ -40,6 +40,28 @@ test "a material with a line break and many commas is on one line, and its form 
   expect tables.printed(:plan).count("  Sơn đỏ, cam, vàng, nâu (đầu, thân, chân)  ") == 2
 }
 
+test "a form between tabs has its names on one line, and quotes only where they're needed" {
+  tables = Tables {
+    tests: "\"Total \r\n\r\n lead\",100,10,5,20,50",
+    analytes: "Total lead,\"Pb\ntotal\",10",
+    kinds: "Total lead,paint,coatings",
+    limits: "Total lead,Pb total,paint,90",
+  }
+
+  job = """
+    product\tmaterial\tkind\tmg_per_toy
+    Xe đua\tSơn đỏ, bóng\tpaint\t120
+    Xe đua\t"Sơn ""A""\"\tpaint\t30.5
+    """
+  expect tables.with_file(:job, job).printed(:form) == """
+    \u{feff}test\tsample\tmaterial\tweighed_mg\tanalyte\treading_ppm
+    Total lead\t1\tSơn đỏ, bóng\t\t\t
+    Total lead\t1\t"Sơn ""A""\"\t\t\t
+    Total lead\t1\t\t\tPb total\t
+
+    """
+}
+
 // Tables in which a test, an analyte, a kind, a product, a material and a sample all have this
 // name. The sample calls for a retest.
 fn all_named(name: Str, separator: csv.Separator) -> Tables {

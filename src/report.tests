@@ -1,6 +1,7 @@
 import ./fixtures { job_of, lead_test }
 import ./lab { KindRule }
 import ./names { Spelling }
+import ./tables { Tables }
 
 fn report_of(job: Job) -> Text {
   var lead = lead_test()
@@ -55,6 +56,52 @@ test "a whole report" {
       m0        paint     100.0         0.0  __________  likely failure
       Analyte  Fails above ppm  Reading ppm
       Pb                    90  __________
+
+    """
+}
+
+test "with no margin the retest reading is just under the diluted limit, and Azo has no sheet" {
+  tables = Tables {
+    tests: "Lead,100,10,5,0,50",
+    job: "Xe đua,Sơn đỏ,paint,120\nXe đua,Sơn trắng,paint,30\nXe đua,Sơn cam,paint,60",
+  }
+
+  with_azo = tables.plus(
+    tests: "Azo,100,10,5,20,50",
+    analytes: "Azo,Benzidine,5",
+    kinds: "Azo,textile,fabrics",
+    limits: "Azo,Benzidine,textile,30",
+  )
+  expect with_azo.printed(:plan) == """
+    == Pooling plan ==
+
+    3 materials in 1 product, with 5 toys to take apart.
+    Numbers have a decimal point. A reading in ppm is mg per kg of the whole sample.
+
+      Test       Materials  Samples  Saved
+      Lead               3        1      2
+      Azo                0        0      0
+      All tests          3        1      2
+
+
+    == Toys to take apart ==
+
+    Xe đua: 5 toys
+      Material   Per toy mg  Collect mg
+      Sơn đỏ          120.0       133.3
+      Sơn trắng        30.0       133.3
+      Sơn cam          60.0       133.3
+
+
+    == Weighing sheet: Lead ==
+
+    Lead #1: pool of 3, 99.9 mg
+      Material   Kind   Weigh mg  Reserve mg  Weighed mg
+      Sơn đỏ     paint      33.3       100.0  __________  no past results
+      Sơn trắng  paint      33.3       100.0  __________  no past results
+      Sơn cam    paint      33.3       100.0  __________  no past results
+      Analyte  Retest each above ppm  Reading ppm
+      Pb                     29.9999  __________
 
     """
 }

@@ -75,6 +75,17 @@ test "ditto marks in a column of notes don't drop a material from the plan" {
     == "refused: job.csv, line 3: a cell in quotes seems to run on into a later row"
 }
 
+test "ditto marks in a column of notes don't drop a failure from the history" {
+  history = """
+    material,test,analyte,result_ppm,note
+    Sơn đỏ,Lead,Pb,ND,lot 7
+    Sơn đỏ,Lead,Pb,12,"
+    Sơn cam,Lead,Pb,140,"
+    """
+  expect Tables {}.with_file(:history, history).outcome(:plan)
+    == "refused: history.csv, line 3: a cell in quotes seems to run on into a later row"
+}
+
 test "no row of any table is lost between two stray quotes" {
   (table, separator) = (each_table(), each(",", ";"))
   rows = example_cells(table, separator).map(row => row + ["note"])

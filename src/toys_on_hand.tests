@@ -100,6 +100,13 @@ test "a pool's reserves aren't given up to make the toys go round" {
     == "refused: job.csv: too few toys on hand for Xanh, which needs 150.0 mg where they hold 149.9 mg"
 }
 
+test "too few toys are refused before a wrong row of the results" {
+  job = "Xe đua,Sơn đỏ,paint,75,2\nXe đua,Sơn vàng,paint,45,\nVịt tắm,Sơn vàng,paint,19.9,3"
+  expect Tables { ..with_job(job), results: "Lead,1,Sơn lam,100,," }.outcome(:verdicts)
+    == "refused: job.csv: too few toys on hand for Sơn vàng, "
+      + "which needs 150.0 mg where they hold 149.7 mg"
+}
+
 // ## The plan
 
 test "with 5 of Xe đua on hand, the rest of the example's white paint comes from Vịt tắm" {

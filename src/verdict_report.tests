@@ -287,3 +287,44 @@ test "light samples, small portions and bounds only clear what they can show" {
 
     """
 }
+
+test "1 and 01 are two samples, and a retest with no row for an analyte leaves it waiting" {
+  job = "Xe đua,A,paint,120\nXe đua,B,paint,120\n\"Vịt\ntắm\",C,paint,120\nGấu,D,paint,120"
+  results = """
+    Metals,1,A,50,,
+    Metals,1,B,50,,
+    Metals,1,,,Pb,<36
+    Metals,1,,,Cd,<30
+    Metals,01,C,50,,
+    Metals,01,D,50,,
+    Metals,01,,,Pb,<36.0001
+    Metals,01,,,Cd,>1
+    Metals,2,C,100,,
+    Metals,2,,,Pb,ND
+    """
+  expect Tables { ..metals, job, results }.printed(:verdicts) == """
+    == Verdicts ==
+
+    3 products: 0 fail, 1 retest, 1 waiting, 1 pass.
+
+    Xe đua: pass
+      Material  Test    Verdict  Samples  Analytes
+      A         Metals  pass     1
+      B         Metals  pass     1
+
+    Vịt tắm: waiting
+      Material  Test    Verdict  Samples  Analytes
+      C         Metals  waiting  01, 2
+
+    Gấu: retest
+      Material  Test    Verdict  Samples  Analytes
+      D         Metals  retest   01       Pb, Cd
+
+
+    == Retests ==
+
+      Test    Material  Analytes  Weigh mg  Source
+      Metals  D         Pb, Cd       100.0  reserve
+
+    """
+}

@@ -1,7 +1,7 @@
 // The command line, the files and the exit codes. These run the real main on a simulated machine.
 
 import server/scenarios { CommandResult, remove_file, run_command, start_command, write_file }
-import ./tables { Asked, Table, Tables, example, example_files, example_plan }
+import ./tables { Asked, Table, Tables, example, example_files, example_plan, example_text }
 
 // Runs the scene on a simulated machine that has the program, lab/, job.csv and bench.csv.
 pub fn with_tables(tables: Tables, scene: fn()) {
@@ -21,10 +21,21 @@ pub fn refused(message: Str) -> CommandResult {
 
 // ## The example
 
-test "the example gives its plan" with scenarios {
+test "the example gives its plan and its verdicts" with scenarios {
   scenarios.run(main, autostart: false, files: example_files, () => {
     expect run_command("lab job.csv") == CommandResult { stdout: example_plan }
+    expect run_command("lab job.csv --results bench.csv")
+      == CommandResult { stdout: example_text("verdicts.txt") }
   })
+}
+
+test "the example's results are its form, filled in" {
+  blanked = example_text("bench.csv").lines()[1..].map(line => {
+    cells = line.split(',').list()
+    "{cells[0]},{cells[1]},{cells[2]},,{cells[4]},"
+  })
+
+  expect example.printed(:form).lines()[1..].join("\n") == blanked.join("\n")
 }
 
 test "a blank form leaves everything waiting, and a failure still exits with 0" with scenarios {

@@ -1,4 +1,4 @@
-// Reads the rows of a table that was saved from a spreadsheet.
+// Reads the rows of a table that was saved from a spreadsheet, and says where a problem is.
 
 import csv { Csv }
 import unicode
